@@ -1,0 +1,29 @@
+// A district is one game: who supervises it, who competes and for how long.
+import json { Json }
+
+// The name of a district, a corner or a resident.
+pub type Name = Text where not it.is_blank() and it.size <= 60, "must have 1 to 60 bytes"
+
+// A team's name is part of its routes' paths.
+pub type TeamName = Text
+  where is_team_name(it), "must be 1 to 30 lower-case letters, digits or hyphens"
+
+fn is_team_name(text: Str) -> Bool {
+  1 <= text.size <= 30 and text.bytes.all(byte => byte is 'a'..='z' | '0'..='9' | '-')
+}
+
+pub type Teams = List<TeamName>
+  where 1 <= it.size <= 10 and Set.of(it).size == it.size, "must be 1 to 10 different names"
+
+pub type SellingDays = Int where 1 <= it <= 60
+pub type StallHours = Int where 1 <= it <= 96
+
+// What the supervisor chooses for a game.
+pub data Setup is Json {
+  name: Name,
+  teams: Teams,
+  selling_days: SellingDays = 10,
+  stall_hours: StallHours = 8,  // How long one team's stalls may be open each day, added together.
+}
+
+pub data District { supervisor: Text, setup: Setup }
