@@ -37,6 +37,26 @@ test "a district is set up with defaults, and a bad setup is refused" with scena
   })
 }
 
+// Returns the new district's path.
+fn add_district(supervisor: TestClient) -> Text {
+  "/districts/{supervisor.post("/districts", two_teams).text_at("id")}"
+}
+
+test "a district outlasts a crash, and only its supervisor sees or deletes it" with scenarios {
+  with_server(() => {
+    (sue, bo) = (sign_up("sue"), sign_up("bo"))
+    path = add_district(sue)
+    kill()
+    start([])
+    expect sue.get(path).text_at("setup.name") == "Old Market"
+    expect sue.get("/districts").int_at("districts.size") == 1
+    expect bo.get("/districts").int_at("districts.size") == 0
+    expect bo.get(path).status() == 404 and bo.delete(path).status() == 404
+    expect sue.delete(path).status() == 204
+    expect sue.get(path).status() == 404
+  })
+}
+
 fn set_up_customer(name: Str) -> Customer {
   (owner, spare) = (sign_up(name), log_in(name))
   _ = owner.post("/districts", two_teams.replace("Old", name))

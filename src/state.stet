@@ -1,7 +1,9 @@
 // The stored data, and the rules that it follows. Rows are kept in memory, and each change is
 // synced to a log on disk before its response is sent.
+import server/http
 import server/saved_state { Tx }
 import server/store
+import ./access { Supervisor }
 import ./district { District, Setup }
 
 data DistrictIndexes { supervisor: store.Index<Text> }
@@ -25,11 +27,27 @@ pub fn State.add_district(edit self, edit tx: Tx, setup: Setup) -> Text {
   id
 }
 
+pub fn State.is_supervisor(self, member: Str, district: Str) -> Bool {
+  @districts.get(district) is some(row) and row.supervisor == member
+}
+
+pub fn State.supervised_by(self, caller: http.SignedIn<Text>) -> List<(Text, District)> {
+  @districts.all_with_key(it => it.supervisor, caller.id).to_list()
+}
+
+pub fn State.district(self, by: Supervisor) -> District {
+  @districts.get(by.district) else panic("a permission is for a district that exists")
+}
+
+pub fn State.remove_district(edit self, by: Supervisor) {
+  State { districts: _ } = self  // A new table won't compile until it's listed here.
+  @districts.remove(by.district)
+}
+
 // Deletes the districts that a removed member supervised. The library calls it as that member.
 pub fn State.remove_member(edit self, edit tx: Tx, _member_id: Str) {
-  State { districts: _ } = self  // A new table won't compile until it's listed here.
   for id in @districts.all_with_key(it => it.supervisor, tx.user_id).keys() {
-    @districts.remove(id)
+    @remove_district(access.supervisor(self, tx.user_id, id))
   }
 }
 
