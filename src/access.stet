@@ -3,14 +3,45 @@
 import error
 import ./state { State }
 
+// The caller takes part in this district, as its supervisor or as a promoter.
+pub check Player { pub readonly district: Text }
+
+// Someone else's district gets 404, as if it didn't exist.
+pub fn player(state: State, member: Str, district: Str) -> Player {
+  claim succeeds
+    == (state.is_supervisor(member, district) or state.team_of(member, district) is not none)
+  claim if succeeds { result.district == district }
+
+  if not state.is_supervisor(member, district) and state.team_of(member, district) is none {
+    fail error.not_found()
+  }
+
+  Player { district }
+}
+
 // The caller supervises this district.
 pub check Supervisor { pub readonly district: Text }
 
-// Someone else's district gets 404, as if it didn't exist.
 pub fn supervisor(state: State, member: Str, district: Str) -> Supervisor {
   claim succeeds == state.is_supervisor(member, district)
   claim if succeeds { result.district == district }
 
-  if not state.is_supervisor(member, district) { fail error.not_found() }
+  _ = player(state, member, district)
+  if not state.is_supervisor(member, district) {
+    fail error.forbidden("only the supervisor may do that", code: "supervisor_only")
+  }
+
   Supervisor { district }
+}
+
+// The caller may take this promoter off their team.
+pub check Dismissal { pub readonly district: Text, pub readonly promoter: Text }
+
+// A promoter may leave, but only the supervisor removes someone else.
+pub fn dismissal(state: State, member: Str, district: Str, promoter: Str) -> Dismissal {
+  claim if succeeds { member == promoter or state.is_supervisor(member, district) }
+  claim if succeeds { result.district == district and result.promoter == promoter }
+
+  if member != promoter { _ = supervisor(state, member, district) }
+  Dismissal { district, promoter }
 }

@@ -27,3 +27,7 @@ pub data Setup is Json {
 }
 
 pub data District { supervisor: Text, setup: Setup }
+
+// A promoter's place in a district. They ask for it, and have no team until the supervisor gives
+// them one. `promoter` is their account's name.
+pub data Seat is Json { promoter: Text, team: TeamName? = none }

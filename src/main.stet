@@ -11,11 +11,13 @@ import server/members
 import server/saved_state
 import ./routes/accounts
 import ./routes/districts
+import ./routes/promoters
 import ./state { database }
 
 fn add_routes(edit router: http.Router<Text>) {
   accounts.add_routes(edit router)
   districts.add_routes(edit router)
+  promoters.add_routes(edit router)
   router.health("/healthz", () => true)
 }
 

@@ -1,4 +1,6 @@
 // These tests run the real server on a simulated network, disk and clock.
+import json
+import tasks
 import server/access_test { Customer }
 import server/request_search
 import server/scenarios { Reply, TestClient, anonymous, as_user, day, kill, start, wait }
@@ -57,16 +59,85 @@ test "a district outlasts a crash, and only its supervisor sees or deletes it" w
   })
 }
 
+fn seat(supervisor: TestClient, path: Str, promoter: Str, team: Str) -> Reply {
+  supervisor.put("{path}/promoters/{promoter}", json.object().put("team", team).finish())
+}
+
+// Signs a promoter up, and puts them on a team.
+fn recruit(supervisor: TestClient, path: Str, name: Str, team: Str) -> TestClient {
+  promoter = sign_up(name)
+  expect promoter.post("{path}/promoters", "").status() == 204
+  expect seat(supervisor, path, name, team).status() == 200
+  promoter
+}
+
+test "a promoter is on one team at a time, even if two moves come at once" with scenarios {
+  with_server(() => {
+    sue = sign_up("sue")
+    path = add_district(sue)
+    ann = recruit(sue, path, "ann", "red")
+    moves = [("ann", "red"), ("ANN", "blue")]
+    replies =
+      simulate(only: [], () => tasks.map_index(2, i => seat(sue, path, moves[i].0, moves[i].1)))
+    expect replies.all(reply => reply.status() == 200)
+    expect ann.get("/teams").int_at("teams.size") == 1
+    expect ann.get("{path}/promoters").int_at("promoters.size") == 1
+
+    for team in ["red", "blue"] {
+      _ = seat(sue, path, "ann", team)
+      _ = ann.post("{path}/promoters", "")  // Asking again neither adds a seat nor loses one.
+      expect ann.get("/teams").text_at("teams.0.team") == team
+    }
+  })
+}
+
+test "the supervisor seats and removes promoters, who may only ask and leave" with scenarios {
+  with_server(() => {
+    (sue, ann, bo) = (sign_up("sue"), sign_up("ann"), sign_up("bo"))
+    path = add_district(sue)
+    expect seat(sue, path, "ann", "red").status() == 404  // She hasn't asked.
+    expect sue.post("{path}/promoters", "").status() == 409
+    for promoter in [ann, bo] { expect promoter.post("{path}/promoters", "").status() == 204 }
+    expect ann.get(path).status() == 404  // Asking alone shows her nothing.
+    expect seat(sue, path, "ann", "green").status() == 400
+    for name in ["ann", "bo"] { expect seat(sue, path, name, "red").status() == 200 }
+
+    expect ann.get(path).status() == 200
+    expect seat(ann, path, "ann", "blue").status() == 403
+    expect ann.delete("{path}/promoters/bo").status() == 403
+    expect ann.delete(path).status() == 403
+
+    expect ann.delete("{path}/promoters/ann").status() == 204
+    expect sue.delete("{path}/promoters/bo").status() == 204
+    expect sue.delete("{path}/promoters/bo").status() == 404
+    expect ann.get(path).status() == 404 and bo.get(path).status() == 404
+  })
+}
+
 fn set_up_customer(name: Str) -> Customer {
-  (owner, spare) = (sign_up(name), log_in(name))
-  _ = owner.post("/districts", two_teams.replace("Old", name))
-  Customer { people: [owner], leavers: [(spare, spare.new_request("POST", "/logout", ""))] }
+  supervisor = sign_up(name)
+  path = "/districts/{supervisor.post("/districts", two_teams.replace("Old", name)).text_at("id")}"
+  promoter = recruit(supervisor, path, "{name}-red", "red")
+  leaver = recruit(supervisor, path, "{name}-blue", "blue")
+  spare = log_in(name)
+  Customer {
+    people: [supervisor, promoter],
+    leavers: [
+      (spare, spare.new_request("POST", "/logout", "")),
+      (leaver, supervisor.new_request("DELETE", "{path}/promoters/{name}-blue", "")),
+    ],
+  }
 }
 
 // This finds every route by itself, and fails if one district's people can see or change another's.
 test "each route keeps districts apart" with scenarios {
   set_time_limit(5m)
-  access_test.run(with_server, set_up_customer)
+
+  // A district's id is what its supervisor hands out, so whoever has it may ask to join.
+  access_test.run(with_server, set_up_customer, [
+    :shared_input("POST /districts/:id/promoters", "id"),
+    :outlives_removal("POST /districts/:id/promoters"),
+  ])
 }
 
 // This sends thousands of generated requests, and fails if one breaks a rule in state.stet, causes

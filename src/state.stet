@@ -1,10 +1,13 @@
-// The stored data, and the rules that it follows. Rows are kept in memory, and each change is
+// The stored data, and every way to read or change it. Rows are kept in memory, and each change is
 // synced to a log on disk before its response is sent.
+part state_rules
+
+import error
 import server/http
 import server/saved_state { Tx }
 import server/store
-import ./access { Supervisor }
-import ./district { District, Setup }
+import ./access { Dismissal, Player, Supervisor }
+import ./district { District, Seat, Setup, TeamName }
 
 data DistrictIndexes { supervisor: store.Index<Text> }
 
@@ -12,8 +15,17 @@ DistrictIndexes is store.Indexes<Text, District> {
   fn add_keys(edit self, _id: Text, row: District) { @supervisor.add(row.supervisor) }
 }
 
+data SeatIndexes { member: store.Index<Text> }
+
+SeatIndexes is store.Indexes<(Text, Text), Seat> {
+  fn add_keys(edit self, key: (Text, Text), _seat: Seat) { @member.add(key.1) }
+}
+
 pub type State {
   districts: store.Table<Text, District, store.InMemory, DistrictIndexes> = store.Table(),
+
+  // By district and member, so that a promoter can't be on two of a district's teams.
+  seats: store.Table<(Text, Text), Seat, store.InMemory, SeatIndexes> = store.Table(),
 }
 
 pub State is store.Tables
@@ -35,49 +47,64 @@ pub fn State.supervised_by(self, caller: http.SignedIn<Text>) -> List<(Text, Dis
   @districts.all_with_key(it => it.supervisor, caller.id).to_list()
 }
 
-pub fn State.district(self, by: Supervisor) -> District {
-  @districts.get(by.district) else panic("a permission is for a district that exists")
+pub fn State.district(self, by: Player) -> District { @permitted_district(by.district) }
+
+fn State.permitted_district(self, id: Str) -> District {
+  @districts.get(id) else panic("a permission is for a district that exists")
 }
 
 pub fn State.remove_district(edit self, by: Supervisor) {
-  State { districts: _ } = self  // A new table won't compile until it's listed here.
+  State { districts: _, seats: _ } = self  // A new table won't compile until it's listed here.
   @districts.remove(by.district)
+  _ = @seats.remove_range(:under(by.district))
 }
 
-// Deletes the districts that a removed member supervised. The library calls it as that member.
+pub fn State.team_of(self, member: Str, district: Str) -> TeamName? {
+  @seats.get((district, member))?.team
+}
+
+pub fn State.promoters(self, by: Player) -> List<Seat> { @seats.all().under(by.district).values() }
+
+// A district that a member has asked to join, and their team there once they have one.
+pub data Membership { district: Text, team: Text? }
+
+pub fn State.teams_of(self, caller: http.SignedIn<Text>, cursor: Str) -> store.Page<Membership> {
+  seats = @seats.all_with_key(it => it.member, caller.id)
+  seats.page(cursor, 100, ((id, _), seat) => Membership { district: id, team: seat.team })
+}
+
+// Anyone who has been told a district's id may ask to join. Asking again changes nothing.
+pub fn State.ask_to_join(edit self, tx: Tx, id: Str) {
+  if error.found(@districts.get(id)).supervisor == tx.user_id {
+    fail error.conflict("the supervisor can't be on a team", code: "is_supervisor")
+  }
+
+  if @seats.has((id, tx.user_id)) { return }
+  @seats.insert((id, tx.user_id), Seat { promoter: error.found(tx.members.get(tx.user_id)).name })
+}
+
+// Puts a promoter on a team, which takes them off any other in this district.
+pub fn State.seat(edit self, by: Supervisor, member: Str, team: TeamName) -> Seat {
+  if not @permitted_district(by.district).setup.teams.has(team) {
+    fail error.with_field(error.bad_request("isn't one of this district's teams"), "team")
+  }
+
+  var seat = error.found(@seats.get((by.district, member)))
+  seat.team = team
+  @seats.put((by.district, member), seat)
+  seat
+}
+
+pub fn State.unseat(edit self, by: Dismissal) {
+  if not @seats.has((by.district, by.promoter)) { fail error.not_found() }
+  @seats.remove((by.district, by.promoter))
+}
+
+// Deletes a removed member's districts and seats. The library calls it as that member.
 pub fn State.remove_member(edit self, edit tx: Tx, _member_id: Str) {
   for id in @districts.all_with_key(it => it.supervisor, tx.user_id).keys() {
     @remove_district(access.supervisor(self, tx.user_id, id))
   }
-}
 
-pub State is saved_state.Stored {
-  keeps_members = true
-
-  // This runs after every change, whichever route or job made it. If a rule is broken, nothing is
-  // saved. A rule with a message is one that a request may break, and gets 409 with that text.
-  fn rules(before: State, after: State, edit tx: Tx) {
-    State { districts } = after  // A new table won't compile until it's listed here.
-
-    own_districts = districts.all_changes(before.districts, (_, was, now) => match (was, now) {
-      (some(a), some(b)) => a.supervisor == b.supervisor and a.setup == b.setup
-      _ => (was else now)?.supervisor == some(tx.user_id)
-    })
-
-    tx.guard_rule(
-      "only its supervisor adds or removes a district, whose setup is fixed",
-      own_districts,
-    )
-
-    few_districts = districts.all_new_values(
-      before.districts,
-      row => row.supervisor,
-      id => districts.count_by(it => it.supervisor, id) <= 20,
-    )
-    tx.guard_rule(
-      "a member supervises at most 20 districts",
-      few_districts,
-      message: "You already supervise 20 districts. Delete one first.",
-    )
-  }
+  for key in @seats.all_with_key(it => it.member, tx.user_id).keys() { @seats.remove(key) }
 }

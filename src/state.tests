@@ -5,10 +5,15 @@ fn new_district(supervisor: Str) -> District {
   District { supervisor, setup: Setup { name: "Old Market", teams: ["red", "blue"] } }
 }
 
-// Sue supervises the district "d".
+fn add_seat(edit state: State, member: Str, take team: TeamName) {
+  state.seats.put(("d", member), Seat { promoter: member, team })
+}
+
+// Sue supervises the district "d", where Ann is on the red team.
 fn in_setup() -> State {
   var state = State {}
   state.districts.insert("d", new_district("sue"))
+  add_seat(edit state, "ann", "red")
   state
 }
 
@@ -40,9 +45,31 @@ test "a member supervises at most 20 districts" {
   expect not in_setup().allows("sue", state => add_districts(edit state, 20))
 }
 
+test "a promoter may ask or leave, but only the supervisor gives them a team" {
+  before = in_setup()
+  expect before.allows("sue", state => add_seat(edit state, "ann", "blue"))
+  expect not before.allows("ann", state => add_seat(edit state, "ann", "blue"))
+  expect before.allows("bo", state => state.seats.put(("d", "bo"), Seat { promoter: "bo" }))
+  expect before.allows("ann", state => state.seats.remove(("d", "ann")))
+  expect not before.allows("bo", state => state.seats.remove(("d", "ann")))
+}
+
+test "a district has at most 200 promoters" {
+  expect in_setup().allows("sue", state => for i in 0..199 { add_seat(edit state, "{i}", "red") })
+  expect not in_setup()
+    .allows("sue", state => for i in 0..200 { add_seat(edit state, "{i}", "red") })
+}
+
+test "a removed promoter's seats are deleted, and nobody else's are" {
+  var state = in_setup(), tx = saved_state.fake_tx("ann", Moment.epoch())
+  add_seat(edit state, "bo", "red")
+  state.remove_member(edit tx, "ann")
+  expect state.seats.all().keys() == [("d", "bo")] and state.districts.has("d")
+}
+
 test "a removed member's districts are deleted, and nobody else's are" {
   var state = in_setup(), tx = saved_state.fake_tx("sue", Moment.epoch())
   state.districts.insert("e", new_district("bo"))
   state.remove_member(edit tx, "sue")
-  expect state.districts.all().keys() == ["e"]
+  expect state.districts.all().keys() == ["e"] and state.seats.size() == 0
 }

@@ -33,7 +33,7 @@ fn list(caller: SignedIn<Text>, request: Request) -> Districts {
 
 fn show(caller: SignedIn<Text>, request: Request, id: Str) -> DistrictView {
   database.read(request, state => {
-    DistrictView { id, setup: state.district(access.supervisor(state, caller.id, id)).setup }
+    DistrictView { id, setup: state.district(access.player(state, caller.id, id)).setup }
   })
 }
 

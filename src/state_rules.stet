@@ -1,0 +1,49 @@
+// The rules that every change to the stored data has to pass.
+part of state
+
+pub State is saved_state.Stored {
+  keeps_members = true
+
+  // This runs after every change, whichever route or job made it. If a rule is broken, nothing is
+  // saved. A rule with a message is one that a request may break, and gets 409 with that text.
+  fn rules(before: State, after: State, edit tx: Tx) {
+    State { districts, seats } = after  // A new table won't compile until it's listed here.
+
+    own_districts = districts.all_changes(before.districts, (_, was, now) => match (was, now) {
+      (some(a), some(b)) => a.supervisor == b.supervisor and a.setup == b.setup
+      _ => (was else now)?.supervisor == some(tx.user_id)
+    })
+
+    tx.guard_rule(
+      "only its supervisor adds or removes a district, whose setup is fixed",
+      own_districts,
+    )
+
+    few_districts = districts.all_new_values(
+      before.districts,
+      row => row.supervisor,
+      id => districts.count_by(it => it.supervisor, id) <= 20,
+    )
+    tx.guard_rule(
+      "a member supervises at most 20 districts",
+      few_districts,
+      message: "You already supervise 20 districts. Delete one first.",
+    )
+
+    own_seats = seats.all_changes(before.seats, ((id, member), _, now) => {
+      before.is_supervisor(tx.user_id, id) or (member == tx.user_id and now?.team is none)
+    })
+
+    tx.guard_rule(
+      "a promoter may ask or leave, but only the supervisor gives them a team",
+      own_seats,
+    )
+
+    few_seats = seats.all_changes(before.seats, ((id, _), _, _) => seats.count_under(id) <= 200)
+    tx.guard_rule(
+      "a district has at most 200 promoters",
+      few_seats,
+      message: "This district already has 200 promoters.",
+    )
+  }
+}
