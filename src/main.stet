@@ -12,12 +12,14 @@ import server/saved_state
 import ./routes/accounts
 import ./routes/districts
 import ./routes/promoters
+import ./routes/towns
 import ./state { database }
 
 fn add_routes(edit router: http.Router<Text>) {
   accounts.add_routes(edit router)
   districts.add_routes(edit router)
   promoters.add_routes(edit router)
+  towns.add_routes(edit router)
   router.health("/healthz", () => true)
 }
 

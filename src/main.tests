@@ -4,6 +4,8 @@ import tasks
 import server/access_test { Customer }
 import server/request_search
 import server/scenarios { Reply, TestClient, anonymous, as_user, day, kill, start, wait }
+import ./clock_time { ClockTime }
+import ./town
 
 fn with_server(scenario: fn()) { scenarios.run(main, scenario) }
 
@@ -114,9 +116,40 @@ test "the supervisor seats and removes promoters, who may only ask and leave" wi
   })
 }
 
+// Forty residents pass the station, one every ten minutes from 08:00. Each is a friend of the last.
+fn commuters(family_name: Str) -> Text {
+  residents = List.filled_by(40, i => {
+    route: town.Route = [town.Stop { corner: "Station", at: ClockTime { minutes: 480 + 10 * i } }]
+    town.Resident { name: "{family_name} {i}", need: town.Need.all[i % 3], route, curiosity: 90 }
+  })
+
+  friendships = List.filled_by(39, i => (residents[i].name, residents[i + 1].name))
+  json.encode(town.Layout { corners: ["Station", "{family_name} Park"], residents, friendships })
+}
+
+test "promoters can count passersby, but only the supervisor sees or sets the town" with scenarios {
+  with_server(() => {
+    sue = sign_up("sue")
+    path = add_district(sue)
+    ann = recruit(sue, path, "ann", "red")
+    expect ann.get("{path}/corners").text_at("error") == "no_town"
+
+    layout = commuters("Lee")
+    refused = sue.put("{path}/town", layout.replace(`["Station",`, "["))
+    expect refused.status() == 400 and refused.text_at("field") == "residents[0].route[0].corner"
+    expect sue.put("{path}/town", layout).status() == 204
+    expect sue.get("{path}/town").body == layout
+
+    expect ann.get("{path}/corners").json_at("corners.0.hours.0") == `{"hour":8,"passersby":6}`
+    expect ann.get("{path}/town").status() == 403
+    expect ann.put("{path}/town", layout).status() == 403
+  })
+}
+
 fn set_up_customer(name: Str) -> Customer {
   supervisor = sign_up(name)
   path = "/districts/{supervisor.post("/districts", two_teams.replace("Old", name)).text_at("id")}"
+  _ = supervisor.put("{path}/town", commuters(name))
   promoter = recruit(supervisor, path, "{name}-red", "red")
   leaver = recruit(supervisor, path, "{name}-blue", "blue")
   spare = log_in(name)

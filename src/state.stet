@@ -8,6 +8,7 @@ import server/saved_state { Tx }
 import server/store
 import ./access { Dismissal, Player, Supervisor }
 import ./district { District, Seat, Setup, TeamName }
+import ./town { Footfall, Layout, Town }
 
 data DistrictIndexes { supervisor: store.Index<Text> }
 
@@ -26,6 +27,7 @@ pub type State {
 
   // By district and member, so that a promoter can't be on two of a district's teams.
   seats: store.Table<(Text, Text), Seat, store.InMemory, SeatIndexes> = store.Table(),
+  towns: store.Table<Text, Town> = store.Table(),
 }
 
 pub State is store.Tables
@@ -54,9 +56,11 @@ fn State.permitted_district(self, id: Str) -> District {
 }
 
 pub fn State.remove_district(edit self, by: Supervisor) {
-  State { districts: _, seats: _ } = self  // A new table won't compile until it's listed here.
+  // A new table won't compile until it's listed here.
+  State { districts: _, seats: _, towns: _ } = self
   @districts.remove(by.district)
   _ = @seats.remove_range(:under(by.district))
+  @towns.remove(by.district)
 }
 
 pub fn State.team_of(self, member: Str, district: Str) -> TeamName? {
@@ -98,6 +102,18 @@ pub fn State.seat(edit self, by: Supervisor, member: Str, team: TeamName) -> Sea
 pub fn State.unseat(edit self, by: Dismissal) {
   if not @seats.has((by.district, by.promoter)) { fail error.not_found() }
   @seats.remove((by.district, by.promoter))
+}
+
+pub fn State.set_town(edit self, by: Supervisor, take new_town: Town) {
+  @towns.put(by.district, new_town)
+}
+
+pub fn State.layout(self, by: Supervisor) -> Layout { @town_of(by.district).layout() }
+
+pub fn State.footfall(self, by: Player) -> List<Footfall> { @town_of(by.district).footfall() }
+
+fn State.town_of(self, id: Str) -> Town {
+  @towns.get(id) else fail error.conflict("the district has no town yet", code: "no_town")
 }
 
 // Deletes a removed member's districts and seats. The library calls it as that member.

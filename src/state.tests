@@ -60,6 +60,16 @@ test "a district has at most 200 promoters" {
     .allows("sue", state => for i in 0..200 { add_seat(edit state, "{i}", "red") })
 }
 
+fn town_with(corner: district.Name) -> Town {
+  ada = town.Resident { name: "Ada", need: :calls, route: [] }
+  Town(Layout { corners: [corner], residents: [ada] }) catch _ { panic("the layout is valid") }
+}
+
+test "only the supervisor changes the town" {
+  expect in_setup().allows("sue", state => state.towns.put("d", town_with("Pier")))
+  expect not in_setup().allows("ann", state => state.towns.put("d", town_with("Pier")))
+}
+
 test "a removed promoter's seats are deleted, and nobody else's are" {
   var state = in_setup(), tx = saved_state.fake_tx("ann", Moment.epoch())
   add_seat(edit state, "bo", "red")

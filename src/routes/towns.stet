@@ -1,0 +1,36 @@
+// The routes for a district's corners and residents.
+import json { Json }
+import server/http { Request, Response, SignedIn }
+import server/verbs { Verbs }
+import ../access
+import ../state { database }
+import ../town { Footfall, Layout, Town }
+
+pub fn add_routes(edit router: http.Router<Text>) {
+  router.with(http.Options { max_body: 4_000_000, cpu: 1s }, group => {
+    group.write("PUT /districts/:id/town", replace_town)
+  })
+
+  router.read("GET /districts/:id/town", show)
+  router.read("GET /districts/:id/corners", corners)
+}
+
+fn replace_town(caller: SignedIn<Text>, request: Request, id: Str, layout: Layout) -> Response {
+  checked = Town(layout)
+  database.write(request, caller, (state, tx) => {
+    state.set_town(access.supervisor(state, tx.user_id, id), checked)
+    http.empty(204)
+  })
+}
+
+fn show(caller: SignedIn<Text>, request: Request, id: Str) -> Layout {
+  database.read(request, state => state.layout(access.supervisor(state, caller.id, id)))
+}
+
+data Corners is Json { corners: List<Footfall> }
+
+fn corners(caller: SignedIn<Text>, request: Request, id: Str) -> Corners {
+  database.read(request, state => {
+    Corners { corners: state.footfall(access.player(state, caller.id, id)) }
+  })
+}
