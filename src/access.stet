@@ -34,6 +34,26 @@ pub fn supervisor(state: State, member: Str, district: Str) -> Supervisor {
   Supervisor { district }
 }
 
+// The caller may see this team's affairs and change its plan.
+pub check Team { pub readonly district: Text, pub readonly name: Text }
+
+// The supervisor may act for any team, as to coach it or to play a rival.
+pub fn team(state: State, member: Str, district: Str, name: Str) -> Team {
+  claim if succeeds {
+    state.is_supervisor(member, district) or state.team_of(member, district) == name
+  }
+
+  claim if succeeds { result.district == district and result.name == name }
+
+  teams = state.district(player(state, member, district)).setup.teams
+  if not teams.any(each => each == name) { fail error.not_found() }
+  if not state.is_supervisor(member, district) and state.team_of(member, district) != name {
+    fail error.forbidden("that isn't your team", code: "other_team")
+  }
+
+  Team { district, name }
+}
+
 // The caller may take this promoter off their team.
 pub check Dismissal { pub readonly district: Text, pub readonly promoter: Text }
 

@@ -1,4 +1,5 @@
 // A district is one game: who supervises it, who competes and for how long.
+import error
 import json { Json }
 
 // The name of a district, a corner or a resident.
@@ -26,7 +27,19 @@ pub data Setup is Json {
   stall_hours: StallHours = 8,  // How long one team's stalls may be open each day, added together.
 }
 
-pub data District { supervisor: Text, setup: Setup }
+pub type Status = setting_up | playing
+
+pub data District { supervisor: Text, setup: Setup, status: Status = :setting_up }
+
+pub fn District.check_setting_up(self) {
+  if @status is not :setting_up { fail error.conflict("the game has started", code: "started") }
+}
+
+pub fn District.check_playing(self) {
+  if @status is :setting_up {
+    fail error.conflict("the game hasn't started", code: "not_started")
+  }
+}
 
 // A promoter's place in a district. They ask for it, and have no team until the supervisor gives
 // them one. `promoter` is their account's name.

@@ -13,6 +13,7 @@ import ./routes/accounts
 import ./routes/districts
 import ./routes/promoters
 import ./routes/towns
+import ./routes/plans
 import ./state { database }
 
 fn add_routes(edit router: http.Router<Text>) {
@@ -20,6 +21,7 @@ fn add_routes(edit router: http.Router<Text>) {
   districts.add_routes(edit router)
   promoters.add_routes(edit router)
   towns.add_routes(edit router)
+  plans.add_routes(edit router)
   router.health("/healthz", () => true)
 }
 

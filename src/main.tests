@@ -83,6 +83,7 @@ test "a promoter is on one team at a time, even if two moves come at once" with 
       simulate(only: [], () => tasks.map_index(2, i => seat(sue, path, moves[i].0, moves[i].1)))
     expect replies.all(reply => reply.status() == 200)
     expect ann.get("/teams").int_at("teams.size") == 1
+    expect sue.get("/teams").int_at("teams.size") == 0
     expect ann.get("{path}/promoters").int_at("promoters.size") == 1
 
     for team in ["red", "blue"] {
@@ -116,14 +117,14 @@ test "the supervisor seats and removes promoters, who may only ask and leave" wi
   })
 }
 
-// Forty residents pass the station, one every ten minutes from 08:00. Each is a friend of the last.
-fn commuters(family_name: Str) -> Text {
-  residents = List.filled_by(40, i => {
+// The residents pass the station, one every ten minutes from 08:00. Each is a friend of the last.
+fn commuters(family_name: Str, count: Int = 40) -> Text {
+  residents = List.filled_by(count, i => {
     route: town.Route = [town.Stop { corner: "Station", at: ClockTime { minutes: 480 + 10 * i } }]
     town.Resident { name: "{family_name} {i}", need: town.Need.all[i % 3], route, curiosity: 90 }
   })
 
-  friendships = List.filled_by(39, i => (residents[i].name, residents[i + 1].name))
+  friendships = List.filled_by(count - 1, i => (residents[i].name, residents[i + 1].name))
   json.encode(town.Layout { corners: ["Station", "{family_name} Park"], residents, friendships })
 }
 
@@ -146,12 +147,60 @@ test "promoters can count passersby, but only the supervisor sees or sets the to
   })
 }
 
+const station_plan = `
+  {"stalls": [
+    {"corner": "Station", "opens": "08:00", "closes": "15:00", "offer": "free_gift", "talk_minutes": 5}
+  ]}
+  `
+
+// A game that has started, with Ann on the red team and Bo on the blue.
+data Game { path: Text, sue: TestClient, ann: TestClient, bo: TestClient }
+
+fn start_game() -> Game {
+  sue = sign_up("sue")
+  path = add_district(sue)
+  expect sue.put("{path}/town", commuters("Lee")).status() == 204
+  expect sue.post("{path}/start", "").text_at("status") == "playing"
+  Game { path, sue, ann: recruit(sue, path, "ann", "red"), bo: recruit(sue, path, "bo", "blue") }
+}
+
+test "a game needs a town to start, and then the town is fixed and teams can plan" with scenarios {
+  with_server(() => {
+    sue = sign_up("sue")
+    path = add_district(sue)
+    expect sue.post("{path}/start", "").text_at("error") == "no_town"
+    _ = sue.put("{path}/town", commuters("Lee"))
+    expect sue.put("{path}/teams/red/plan", station_plan).text_at("error") == "not_started"
+
+    expect sue.post("{path}/start", "").status() == 200
+    expect sue.post("{path}/start", "").text_at("error") == "started"
+    expect sue.put("{path}/town", commuters("Ito")).text_at("error") == "started"
+    expect sue.put("{path}/teams/red/plan", station_plan).status() == 200
+    expect sue.put("{path}/teams/green/plan", station_plan).status() == 404
+  })
+}
+
+test "a team sees and changes only its own plan, within its hours" with scenarios {
+  with_server(() => {
+    Game { path, ann, bo, .. } = start_game()
+    red_plan = "{path}/teams/red/plan"
+    expect ann.get(red_plan).int_at("stalls.size") == 0
+    expect ann.put(red_plan, station_plan).status() == 200
+    expect ann.put(red_plan, station_plan.replace("15:00", "16:01")).status() == 400
+    expect bo.get(red_plan).status() == 403 and bo.put(red_plan, `{"stalls":[]}`).status() == 403
+    expect ann.get(red_plan).text_at("stalls.0.closes") == "15:00"
+  })
+}
+
 fn set_up_customer(name: Str) -> Customer {
   supervisor = sign_up(name)
   path = "/districts/{supervisor.post("/districts", two_teams.replace("Old", name)).text_at("id")}"
-  _ = supervisor.put("{path}/town", commuters(name))
+  _ = supervisor.put("{path}/town", commuters(name, 3))
   promoter = recruit(supervisor, path, "{name}-red", "red")
   leaver = recruit(supervisor, path, "{name}-blue", "blue")
+  _ = supervisor.post("{path}/start", "")
+  _ = promoter.put("{path}/teams/red/plan", station_plan.replace("Station", "{name} Park"))
+
   spare = log_in(name)
   Customer {
     people: [supervisor, promoter],

@@ -6,8 +6,9 @@ import error
 import server/http
 import server/saved_state { Tx }
 import server/store
-import ./access { Dismissal, Player, Supervisor }
+import ./access { Dismissal, Player, Supervisor, Team }
 import ./district { District, Seat, Setup, TeamName }
+import ./plan { Plan }
 import ./town { Footfall, Layout, Town }
 
 data DistrictIndexes { supervisor: store.Index<Text> }
@@ -28,6 +29,7 @@ pub type State {
   // By district and member, so that a promoter can't be on two of a district's teams.
   seats: store.Table<(Text, Text), Seat, store.InMemory, SeatIndexes> = store.Table(),
   towns: store.Table<Text, Town> = store.Table(),
+  plans: store.Table<(Text, Text), Plan> = store.Table(),  // by district and team
 }
 
 pub State is store.Tables
@@ -57,10 +59,11 @@ fn State.permitted_district(self, id: Str) -> District {
 
 pub fn State.remove_district(edit self, by: Supervisor) {
   // A new table won't compile until it's listed here.
-  State { districts: _, seats: _, towns: _ } = self
+  State { districts: _, seats: _, towns: _, plans: _ } = self
   @districts.remove(by.district)
   _ = @seats.remove_range(:under(by.district))
   @towns.remove(by.district)
+  _ = @plans.remove_range(:under(by.district))
 }
 
 pub fn State.team_of(self, member: Str, district: Str) -> TeamName? {
@@ -105,6 +108,7 @@ pub fn State.unseat(edit self, by: Dismissal) {
 }
 
 pub fn State.set_town(edit self, by: Supervisor, take new_town: Town) {
+  @permitted_district(by.district).check_setting_up()
   @towns.put(by.district, new_town)
 }
 
@@ -114,6 +118,28 @@ pub fn State.footfall(self, by: Player) -> List<Footfall> { @town_of(by.district
 
 fn State.town_of(self, id: Str) -> Town {
   @towns.get(id) else fail error.conflict("the district has no town yet", code: "no_town")
+}
+
+// From here on the town is fixed, and teams can plan.
+pub fn State.start(edit self, by: Supervisor) -> District {
+  var row = @permitted_district(by.district)
+  row.check_setting_up()
+  _ = @town_of(by.district)
+  row.status = :playing
+  @districts.put(by.district, row)
+  row
+}
+
+// A team has no stalls until it makes a plan.
+pub fn State.plan(self, by: Team) -> Plan {
+  @plans.get((by.district, by.name)) else Plan { stalls: [] }
+}
+
+pub fn State.set_plan(edit self, by: Team, plan: Plan) {
+  row = @permitted_district(by.district)
+  row.check_playing()
+  plan.check(@town_of(by.district), row.setup.stall_hours)
+  @plans.put((by.district, by.name), plan)
 }
 
 // Deletes a removed member's districts and seats. The library calls it as that member.

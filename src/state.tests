@@ -65,7 +65,21 @@ fn town_with(corner: district.Name) -> Town {
   Town(Layout { corners: [corner], residents: [ada] }) catch _ { panic("the layout is valid") }
 }
 
-test "only the supervisor changes the town" {
+fn started() -> State {
+  var state = in_setup()
+  state.towns.put("d", town_with("Park"))
+  _ = state.start(access.supervisor(state, "sue", "d"))
+  state
+}
+
+test "only a team or its supervisor changes its plan" {
+  (before, plan) = (started(), Plan { stalls: [] })
+  expect before.allows(each("ann", "sue"), state => state.plans.put(("d", "red"), plan))
+  expect not before.allows(each("ann", "bo", ""), state => state.plans.put(("d", "blue"), plan))
+}
+
+test "only the supervisor changes the town, and only before the game" {
+  expect not started().allows("sue", state => state.towns.put("d", town_with("Pier")))
   expect in_setup().allows("sue", state => state.towns.put("d", town_with("Pier")))
   expect not in_setup().allows("ann", state => state.towns.put("d", town_with("Pier")))
 }

@@ -7,7 +7,8 @@ pub State is saved_state.Stored {
   // This runs after every change, whichever route or job made it. If a rule is broken, nothing is
   // saved. A rule with a message is one that a request may break, and gets 409 with that text.
   fn rules(before: State, after: State, edit tx: Tx) {
-    State { districts, seats, towns } = after  // A new table won't compile until it's listed here.
+    // A new table won't compile until it's listed here.
+    State { districts, seats, towns, plans } = after
 
     own_districts = districts.all_changes(before.districts, (_, was, now) => match (was, now) {
       (some(a), some(b)) => a.supervisor == b.supervisor and a.setup == b.setup
@@ -46,7 +47,17 @@ pub State is saved_state.Stored {
       message: "This district already has 200 promoters.",
     )
 
-    own_towns = towns.all_changes(before.towns, (id, _, _) => before.is_supervisor(tx.user_id, id))
-    tx.guard_rule("only the supervisor changes the town", own_towns)
+    own_towns = towns.all_changes(before.towns, (id, _, _) => {
+      before.is_supervisor(tx.user_id, id)
+        and (not districts.has(id) or before.districts.get(id)?.status is some(:setting_up))
+    })
+
+    tx.guard_rule("only the supervisor changes the town, and only before the game", own_towns)
+
+    own_plans = plans.all_changes(before.plans, ((id, team), _, _) => {
+      before.is_supervisor(tx.user_id, id) or before.team_of(tx.user_id, id) == team
+    })
+
+    tx.guard_rule("only a team or its supervisor changes its plan", own_plans)
   }
 }
