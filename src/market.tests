@@ -1,0 +1,40 @@
+import ./fixtures { stand, town_of, walker }
+
+// They pass the pier a quarter of an hour apart, so there's no line unless a talk takes longer.
+fn strollers() -> List<Resident> { List.filled_by(90, i => walker([("Pier", 15 * i)])) }
+
+// Returns red's tally after one day of selling, and again three nights later.
+fn sell_once(red: Stand, seed: Int) -> (Tally, Tally) {
+  town = town_of(strollers())
+  var market = Market(town, seed)
+  _ = market.play_day(town, [red])
+  first = market.tally("red")
+  for _ in 0..3 { _ = market.play_day(town, []) }
+  (first, market.tally("red"))
+}
+
+test "a hurried gift signs up many, but the right offer, well explained, keeps them" {
+  seed = each(0..10)
+  (gift, gift_later) = sell_once(stand("red", "Pier", 0, 1440, 2, :free_gift), seed)
+  (careful, careful_later) = sell_once(stand("red", "Pier", 0, 1440, 15), seed)
+  expect gift.customers >= 50 and careful.customers >= 65
+  expect gift.score == 0 and careful.score == 0
+  expect gift_later.score <= 35 and careful_later.score >= 60
+  expect gift_later.ever_signed_up == gift.customers
+}
+
+test "a rival can win over unhappy customers" {
+  town = town_of(strollers())
+  var market = Market(town, each(0..10))
+  _ = market.play_day(town, [stand("red", "Pier", 0, 1440, 1, :free_gift)])
+  before = copy market.records
+  _ = market.play_day(town, [stand("blue", "Pier", 0, 1440, 15)])
+  expect any who in 0..90 {
+    before[who].is_with("red") and market.records[who].is_with("blue")
+  }
+}
+
+test "the same seed and plans give the same game, and another seed doesn't" {
+  red = stand("red", "Pier", 0, 1440, 2, :free_gift)
+  expect sell_once(red, 1) == sell_once(red, 1) and sell_once(red, 1) != sell_once(red, 2)
+}
