@@ -34,6 +34,12 @@ pub fn Record.has_stayed_with(self, team: Str, today: Size) -> Bool {
   @is_with(team) and @contract is some(contract) and today - contract.day >= nights_to_stay
 }
 
+// Returns the contract that they had in `earlier`, if they've left its team since.
+pub fn Record.ended_since(self, earlier: Record) -> Contract? {
+  contract = try earlier.contract
+  if @is_with(contract.team) { none } else { contract }
+}
+
 // This ends any contract that they had with another team.
 pub fn Record.sign(edit self, contract: Contract) {
   claim @contract == contract

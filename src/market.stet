@@ -1,10 +1,11 @@
 // Where a game stands, and how one day and its night move it on.
-import random { Rng }
+import random
 import server/store
 import ./customers { Contract, Record, Tally }
-import ./odds
+import ./odds { happens }
 import ./street { Stand, Street, Talk }
-import ./town { Percent, Resident, Town }
+import ./town { Resident, Town }
+import ./word_of_mouth { Opinions, Remark }
 import ./plan { Stall }
 
 pub type Market {
@@ -12,12 +13,14 @@ pub type Market {
   seed: Int,
   pub readonly days_played: Size = 0,
   pub readonly records: List<Record>,  // By resident.
+  pub readonly opinions: Opinions,
 }
 
 pub Market is store.Row
 
 pub fn Market.new(town: Town, seed: Int) -> Market {
-  Market { seed, records: List.filled(town.residents.size, Record()) }
+  count = town.residents.size
+  Market { seed, records: List.filled(count, Record()), opinions: Opinions(count) }
 }
 
 pub fn Market.tally(self, team: Str) -> Tally { customers.tally(@records, team, @days_played) }
@@ -38,40 +41,50 @@ spec fn follows(after: Record, before: Record, talk: Talk?, stands: [Stand], day
   }
 }
 
-// Plays the next day, and returns what happened on the street.
-pub fn Market.play_day(edit self, town: Town, stands: [Stand]) -> Street {
+pub data Day { street: Street, remarks: List<Remark> }
+
+// Plays the next day and its night. Everyone decides by how things stood that morning, so the order
+// of the residents doesn't matter.
+pub fn Market.play_day(edit self, town: Town, stands: [Stand]) -> Day {
   require @records.size == town.residents.size
   claim @days_played == old @days_played + 1 and @records.size == old @records.size
-  claim street.talks_could_happen(result.talks, town, stands)
-  claim street.one_at_a_time(result.talks, stands)
+  claim street.talks_could_happen(result.street.talks, town, stands)
+  claim street.one_at_a_time(result.street.talks, stands)
   claim every who in 0..@records.size {
-    follows(@records[who], (old @records)[who], result.talks[who], stands, @days_played)
+    follows(@records[who], (old @records)[who], result.street.talks[who], stands, @days_played)
   }
 
   day = @days_played + 1
   var rng = random.stream(@seed, day)
   before = copy @records
+  friends = town.friends()
   today = street.play(town, stands, edit rng, (who, stand) => {
-    odds.of_stopping(town.residents[who], before[who], stand)
+    odds.of_stopping(town.residents[who], before[who], stand, @opinions.held(who, stand.team))
   })
 
   for who, resident in town.residents {
-    if today.talks[who] is some(talk)
-        and happens(edit rng, odds.of_signing_up(resident, stands[talk.stand].stall)) {
-      @records[who].sign(contract_for(resident, stands[talk.stand], day))
-    } else if before[who].contract is some(contract)
-        and happens(edit rng, odds.of_leaving(contract)) {
-      @records[who].cancel()
+    if today.talks[who] is some(talk) {
+      stand = stands[talk.stand]
+      opinion = @opinions.held(who, stand.team)
+      if happens(edit rng, odds.of_signing_up(resident, stand.stall, opinion)) {
+        @records[who].sign(contract_for(resident, stand, day))
+        continue
+      }
     }
+
+    contract = before[who].contract else continue
+    has_friend_on_team = friends[who].any(friend => before[friend].is_with(contract.team))
+    if happens(edit rng, odds.of_leaving(contract, has_friend_on_team)) { @records[who].cancel() }
   }
 
+  remarks = word_of_mouth.remarks(friends, before, @records, edit rng)
+  for remark in remarks { @opinions.hear(remark) }
+
   @days_played = day
-  today
+  Day { street: today, remarks }
 }
 
 fn contract_for(resident: Resident, stand: Stand, day: Size) -> Contract {
   Stall { offer, talk_minutes, .. } = stand.stall
   Contract { team: stand.team, day, offer, talk_minutes, suits: offer.suits == resident.need }
 }
-
-fn happens(edit rng: Rng, chance: Percent) -> Bool { rng.below(100) < chance }

@@ -38,3 +38,15 @@ test "the same seed and plans give the same game, and another seed doesn't" {
   red = stand("red", "Pier", 0, 1440, 2, :free_gift)
   expect sell_once(red, 1) == sell_once(red, 1) and sell_once(red, 1) != sell_once(red, 2)
 }
+
+test "a resident who never stops by themselves signs up on a friend's word" {
+  shy = Resident { ..walker([("Pier", 600)]), curiosity: 0 }
+  are_friends = each(true, false)
+  town = town_of([walker([("Pier", 300)]), shy], if are_friends { [(0, 1)] } else { [] })
+  var market = Market(town, each(0..5))
+  for _ in 0..60 {
+    _ = market.play_day(town, [stand("red", "Pier", 0, 1440, 20)])
+  }
+
+  expect market.records[1].has_joined("red") == are_friends
+}

@@ -89,6 +89,17 @@ pub fn Town.layout(self) -> Layout {
   Layout { corners: @corners, residents: @residents, friendships }
 }
 
+// Each resident's friends.
+pub fn Town.friends(self) -> List<List<Size>> {
+  var friends = List.filled(@residents.size, List<Size>())
+  for (a, b) in @friendships {
+    friends[a].push(b)
+    friends[b].push(a)
+  }
+
+  friends
+}
+
 pub data HourCount { hour: Int, passersby: Int }
 pub data Footfall { corner: Text, hours: List<HourCount> }
 

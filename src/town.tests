@@ -15,6 +15,8 @@ test "a town gives back the layout that it was made from" {
   expect Town(layout).layout() == layout
 }
 
+expect Town(json.decode<Layout>(two_friends)).friends() == [[1], [0]]
+
 test "footfall counts each corner's passersby by the hour" {
   expect Town(json.decode<Layout>(two_friends)).footfall() == [
     Footfall { corner: "Station", hours: [HourCount { hour: 8, passersby: 2 }] },
