@@ -1,6 +1,7 @@
 // A district is one game: who supervises it, who competes and for how long.
 import error
 import json { Json }
+import ./customers { nights_to_stay }
 
 // The name of a district, a corner or a resident.
 pub type Name = Text where not it.is_blank() and it.size <= 60, "must have 1 to 60 bytes"
@@ -27,7 +28,13 @@ pub data Setup is Json {
   stall_hours: StallHours = 8,  // How long one team's stalls may be open each day, added together.
 }
 
-pub type Status = setting_up | playing
+// Whether the stalls go out on the next day.
+pub fn Setup.sells_after(self, days_played: Size) -> Bool { days_played < @selling_days }
+
+// The game goes on without stalls until the last customers have had time to stay or leave.
+pub fn Setup.last_day(self) -> Int { @selling_days + nights_to_stay }
+
+pub type Status = setting_up | playing | finished
 
 pub data District { supervisor: Text, setup: Setup, status: Status = :setting_up }
 
@@ -36,8 +43,10 @@ pub fn District.check_setting_up(self) {
 }
 
 pub fn District.check_playing(self) {
-  if @status is :setting_up {
-    fail error.conflict("the game hasn't started", code: "not_started")
+  match @status {
+    :setting_up => fail error.conflict("the game hasn't started", code: "not_started")
+    :playing => {}
+    :finished => fail error.conflict("the game is over", code: "finished")
   }
 }
 

@@ -14,6 +14,7 @@ import ./routes/districts
 import ./routes/promoters
 import ./routes/towns
 import ./routes/plans
+import ./routes/days
 import ./state { database }
 
 fn add_routes(edit router: http.Router<Text>) {
@@ -22,6 +23,7 @@ fn add_routes(edit router: http.Router<Text>) {
   promoters.add_routes(edit router)
   towns.add_routes(edit router)
   plans.add_routes(edit router)
+  days.add_routes(edit router)
   router.health("/healthz", () => true)
 }
 

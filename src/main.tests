@@ -192,6 +192,74 @@ test "a team sees and changes only its own plan, within its hours" with scenario
   })
 }
 
+test "a plan stands until the selling days end, and the game ends three days later" with scenarios {
+  with_server(() => {
+    Game { path, sue, ann, bo } = start_game()
+    _ = ann.put("{path}/teams/red/plan", station_plan)
+    expect ann.post("{path}/days/1", "").status() == 403
+    expect sue.post("{path}/days/2", "").text_at("error") == "wrong_day"
+    expect ann.get("{path}/teams/red/days/1").status() == 404
+
+    for n in 1..=2 {
+      expect sue.post("{path}/days/{n}", "").int_at("days_played") == n
+    }
+
+    expect ann.put("{path}/teams/red/plan", station_plan).text_at("error") == "selling_over"
+    for n in 3..=4 {
+      expect sue.post("{path}/days/{n}", "").text_at("status") == "playing"
+    }
+
+    expect sue.post("{path}/days/5", "").text_at("status") == "finished"
+    expect sue.post("{path}/days/6", "").text_at("error") == "finished"
+
+    reports = List.filled_by(5, i => ann.get("{path}/teams/red/days/{i + 1}"))
+    expect reports.map(report => report.int_at("stalls.size")) == [1, 1, 0, 0, 0]
+    expect reports[0].int_at("stalls.0.passed") == 40 and reports[0].int_at("sign_ups.size") > 10
+    expect reports[4].int_at("cancellations.size") + reports[3].int_at("cancellations.size") > 0
+
+    days = ann.get("{path}/teams/red/days")
+    gained = List.filled_by(
+      5,
+      i => days.int_at("days.{i}.sign_ups") - days.int_at("days.{i}.cancellations"),
+    )
+    expect days.int_at("days.4.tally.score") == gained.sum()
+
+    expect bo.get("{path}/teams/blue/days/1").int_at("sign_ups.size") == 0
+    expect bo.get("{path}/teams/red/days/1").status() == 403
+    expect bo.get("{path}/teams/red/days").status() == 403
+  })
+}
+
+test "when two requests play the same day, only one does" with scenarios {
+  with_server(() => {
+    Game { path, sue, .. } = start_game()
+    statuses =
+      simulate(only: [], () => tasks.map_index(2, _ => sue.post("{path}/days/1", "").status()))
+    expect statuses.sorted() == [200, 409] and sue.get(path).int_at("days_played") == 1
+  })
+}
+
+test "a plan that's changed as a day is played counts whole, on that day or the next"
+    with scenarios {
+  with_server(() => {
+    Game { path, sue, ann, bo } = start_game()
+    simulate(only: [], () => {
+      _ = tasks.map_index(3, i => match i {
+        0 => ann.put("{path}/teams/red/plan", station_plan)
+        1 => bo.put("{path}/teams/blue/plan", station_plan)
+        else => sue.post("{path}/days/1", "")
+      })
+    })
+
+    _ = sue.post("{path}/days/2", "")
+    for team in ["red", "blue"] {
+      first = sue.get("{path}/teams/{team}/days/1")
+      expect first.int_at("stalls.size") == 1 or first.int_at("sign_ups.size") == 0
+      expect sue.get("{path}/teams/{team}/days/2").int_at("stalls.0.passed") == 40
+    }
+  })
+}
+
 fn set_up_customer(name: Str) -> Customer {
   supervisor = sign_up(name)
   path = "/districts/{supervisor.post("/districts", two_teams.replace("Old", name)).text_at("id")}"
@@ -200,6 +268,7 @@ fn set_up_customer(name: Str) -> Customer {
   leaver = recruit(supervisor, path, "{name}-blue", "blue")
   _ = supervisor.post("{path}/start", "")
   _ = promoter.put("{path}/teams/red/plan", station_plan.replace("Station", "{name} Park"))
+  _ = supervisor.post("{path}/days/1", "")
 
   spare = log_in(name)
   Customer {

@@ -1,6 +1,6 @@
 // The stored data, and every way to read or change it. Rows are kept in memory, and each change is
 // synced to a log on disk before its response is sent.
-part state_rules
+part state_days, state_rules
 
 import error
 import server/http
@@ -8,7 +8,10 @@ import server/saved_state { Tx }
 import server/store
 import ./access { Dismissal, Player, Supervisor, Team }
 import ./district { District, Seat, Setup, TeamName }
+import ./market { Market }
 import ./plan { Plan }
+import ./report { Played, Report }
+import ./street { Stand }
 import ./town { Footfall, Layout, Town }
 
 data DistrictIndexes { supervisor: store.Index<Text> }
@@ -30,6 +33,8 @@ pub type State {
   seats: store.Table<(Text, Text), Seat, store.InMemory, SeatIndexes> = store.Table(),
   towns: store.Table<Text, Town> = store.Table(),
   plans: store.Table<(Text, Text), Plan> = store.Table(),  // by district and team
+  markets: store.Table<Text, Market> = store.Table(),
+  reports: store.Table<(Text, Text, Int), Report> = store.Table(),  // by district, team and day
 }
 
 pub State is store.Tables
@@ -47,8 +52,8 @@ pub fn State.is_supervisor(self, member: Str, district: Str) -> Bool {
   @districts.get(district) is some(row) and row.supervisor == member
 }
 
-pub fn State.supervised_by(self, caller: http.SignedIn<Text>) -> List<(Text, District)> {
-  @districts.all_with_key(it => it.supervisor, caller.id).to_list()
+pub fn State.supervised_by(self, caller: http.SignedIn<Text>) -> List<Text> {
+  @districts.all_with_key(it => it.supervisor, caller.id).keys()
 }
 
 pub fn State.district(self, by: Player) -> District { @permitted_district(by.district) }
@@ -59,11 +64,13 @@ fn State.permitted_district(self, id: Str) -> District {
 
 pub fn State.remove_district(edit self, by: Supervisor) {
   // A new table won't compile until it's listed here.
-  State { districts: _, seats: _, towns: _, plans: _ } = self
+  State { districts: _, seats: _, towns: _, plans: _, markets: _, reports: _ } = self
   @districts.remove(by.district)
   _ = @seats.remove_range(:under(by.district))
   @towns.remove(by.district)
   _ = @plans.remove_range(:under(by.district))
+  @markets.remove(by.district)
+  _ = @reports.remove_range(:under(by.district))
 }
 
 pub fn State.team_of(self, member: Str, district: Str) -> TeamName? {
@@ -121,13 +128,12 @@ fn State.town_of(self, id: Str) -> Town {
 }
 
 // From here on the town is fixed, and teams can plan.
-pub fn State.start(edit self, by: Supervisor) -> District {
+pub fn State.start(edit self, by: Supervisor, seed: Int) {
   var row = @permitted_district(by.district)
   row.check_setting_up()
-  _ = @town_of(by.district)
+  @markets.insert(by.district, Market(@town_of(by.district), seed))
   row.status = :playing
   @districts.put(by.district, row)
-  row
 }
 
 // A team has no stalls until it makes a plan.
@@ -138,6 +144,10 @@ pub fn State.plan(self, by: Team) -> Plan {
 pub fn State.set_plan(edit self, by: Team, plan: Plan) {
   row = @permitted_district(by.district)
   row.check_playing()
+  if not row.setup.sells_after(@market_of(by.district).days_played) {
+    fail error.conflict("the selling days are over", code: "selling_over")
+  }
+
   plan.check(@town_of(by.district), row.setup.stall_hours)
   @plans.put((by.district, by.name), plan)
 }

@@ -68,7 +68,7 @@ fn town_with(corner: district.Name) -> Town {
 fn started() -> State {
   var state = in_setup()
   state.towns.put("d", town_with("Park"))
-  _ = state.start(access.supervisor(state, "sue", "d"))
+  state.start(access.supervisor(state, "sue", "d"), seed: 1)
   state
 }
 
@@ -82,6 +82,59 @@ test "only the supervisor changes the town, and only before the game" {
   expect not started().allows("sue", state => state.towns.put("d", town_with("Pier")))
   expect in_setup().allows("sue", state => state.towns.put("d", town_with("Pier")))
   expect not in_setup().allows("ann", state => state.towns.put("d", town_with("Pier")))
+}
+
+fn play(edit state: State) {
+  state.play_next_day("d") catch _ { panic("the game has a town") }
+}
+
+fn after_one_day() -> State {
+  var state = started()
+  play(edit state)
+  state
+}
+
+test "a game moves on one day at a time, and never back" {
+  before = after_one_day()
+  first = started().market_of("d")
+  expect before.allows("sue", play)
+  expect not before.allows("sue", state => state.markets.put("d", first))
+  expect not before.allows("sue", state => state.markets.remove("d"))
+  expect not before.allows("sue", state => {
+    play(edit state)
+    play(edit state)
+  })
+
+  expect not in_setup().allows("sue", state => state.markets.put("d", before.market_of("d")))
+}
+
+test "a report is saved as its day is played, and never changes" {
+  before = after_one_day()
+  saved = error.found(before.reports.get(("d", "red", 1)))
+  expect not before.allows("sue", state => state.reports.put(("d", "red", 1), Report {
+    ..saved,
+    warnings: 1,
+  }))
+
+  expect not before.allows("sue", state => state.reports.remove(("d", "red", 1)))
+  expect not before.allows("sue", state => state.reports.insert(("d", "red", 2), saved))
+}
+
+test "deleting a district leaves none of its rows" {
+  var before = after_one_day()
+  before.plans.put(("d", "red"), Plan { stalls: [] })
+  var after = copy before, tx = saved_state.fake_tx("sue", Moment.epoch())
+  after.remove_district(access.supervisor(after, "sue", "d"))
+  saved_state.run_rules(before, after, edit tx)
+  State { districts, seats, towns, plans, markets, reports } = after
+  expect tx.broken_rule is none
+  expect districts.size()
+      + seats.size()
+      + towns.size()
+      + plans.size()
+      + markets.size()
+      + reports.size()
+    == 0
 }
 
 test "a removed promoter's seats are deleted, and nobody else's are" {

@@ -8,7 +8,7 @@ pub State is saved_state.Stored {
   // saved. A rule with a message is one that a request may break, and gets 409 with that text.
   fn rules(before: State, after: State, edit tx: Tx) {
     // A new table won't compile until it's listed here.
-    State { districts, seats, towns, plans } = after
+    State { districts, seats, towns, plans, markets, reports } = after
 
     own_districts = districts.all_changes(before.districts, (_, was, now) => match (was, now) {
       (some(a), some(b)) => a.supervisor == b.supervisor and a.setup == b.setup
@@ -59,5 +59,21 @@ pub State is saved_state.Stored {
     })
 
     tx.guard_rule("only a team or its supervisor changes its plan", own_plans)
+
+    one_day = markets.all_changes(before.markets, (id, was, now) => match (was, now) {
+      (none, some(first)) => first.days_played == 0
+      (some(earlier), some(later)) => later.days_played == earlier.days_played + 1
+      (_, none) => not districts.has(id)
+    })
+
+    tx.guard_rule("a game moves on one day at a time, and never back", one_day)
+
+    final_reports = reports.all_changes(before.reports, ((id, _, day), was, _) => {
+      if was is not none { return not districts.has(id) }
+      before.markets.read(id, row => row.days_played + 1) == day
+        and markets.read(id, row => row.days_played) == day
+    })
+
+    tx.guard_rule("a report is saved as its day is played, and never changes", final_reports)
   }
 }

@@ -14,20 +14,24 @@ pub fn add_routes(edit router: http.Router<Text>) {
   router.write("DELETE /districts/:id", delete)
 }
 
-data DistrictView is Json { id: Text, setup: Setup, status: Status }
-
-fn view(id: Str, row: District) -> DistrictView {
-  DistrictView { id, setup: row.setup, status: row.status }
+pub data DistrictView is Json {
+  id: Text,
+  setup: Setup,
+  status: Status,
+  days_played: Int,
+  last_day: Int,
 }
 
-fn view_for(state: State, member: Str, id: Str) -> DistrictView {
-  view(id, state.district(access.player(state, member, id)))
+pub fn view(state: State, member: Str, id: Str) -> DistrictView {
+  by = access.player(state, member, id)
+  District { setup, status, .. } = state.district(by)
+  DistrictView { id, setup, status, days_played: state.days_played(by), last_day: setup.last_day() }
 }
 
 fn create(caller: SignedIn<Text>, request: Request, setup: Setup) -> Response {
   database.write(request, caller, (state, tx) => {
     id = state.add_district(edit tx, setup)
-    Created(view_for(state, tx.user_id, id)).respond()
+    Created(view(state, tx.user_id, id)).respond()
   })
 }
 
@@ -35,18 +39,18 @@ data Districts is Json { districts: List<DistrictView> }
 
 fn list(caller: SignedIn<Text>, request: Request) -> Districts {
   database.read(request, state => {
-    rows = state.supervised_by(caller)
-    Districts { districts: rows.map(((id, row)) => view(id, row)) }
+    Districts { districts: state.supervised_by(caller).map(id => view(state, caller.id, id)) }
   })
 }
 
 fn show(caller: SignedIn<Text>, request: Request, id: Str) -> DistrictView {
-  database.read(request, state => view_for(state, caller.id, id))
+  database.read(request, state => view(state, caller.id, id))
 }
 
 fn start(caller: SignedIn<Text>, request: Request, id: Str) -> Response {
   database.write(request, caller, (state, tx) => {
-    http.json_of(200, view(id, state.start(access.supervisor(state, tx.user_id, id))))
+    state.start(access.supervisor(state, tx.user_id, id), seed: Random.below(Int.max_value()))
+    http.json_of(200, view(state, tx.user_id, id))
   })
 }
 

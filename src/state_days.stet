@@ -1,0 +1,52 @@
+// Playing a district's days, and reading what came of them.
+part of state
+
+pub fn State.days_played(self, by: Player) -> Size {
+  @markets.read(by.district, row => row.days_played) else 0
+}
+
+fn State.market_of(self, id: Str) -> Market {
+  @markets.get(id) else panic("a game that has started has a market")
+}
+
+// The caller names the day, so that a request that's sent twice can't play two.
+pub fn State.play_day(edit self, by: Supervisor, day: Int) {
+  @permitted_district(by.district).check_playing()
+  next = @market_of(by.district).days_played + 1
+  if day != next {
+    fail error.conflict("the next day to play is {next}", code: "wrong_day")
+  }
+
+  @play_next_day(by.district)
+}
+
+// The day's reports are saved in the same change as the market that they describe.
+fn State.play_next_day(edit self, id: Str) {
+  var row = @permitted_district(id)
+  (place, before) = (@town_of(id), @market_of(id))
+  stands = if row.setup.sells_after(before.days_played) { @stands(id) } else { [] }
+
+  var after = copy before
+  day = after.play_day(place, stands)
+  played = Played { town: place, stands, before, after, day }
+  for team in row.setup.teams {
+    @reports.insert((id, team, after.days_played), played.report_for(team))
+  }
+
+  if after.days_played == row.setup.last_day() { row.status = :finished }
+  @districts.put(id, row)
+  @markets.put(id, after)
+}
+
+fn State.stands(self, id: Str) -> List<Stand> {
+  plans = @plans.all().under(id).to_list()
+  plans.flat_map((((_, team), plan)) => plan.stalls.map(stall => Stand { team, stall }))
+}
+
+pub fn State.report(self, by: Team, day: Int) -> Report {
+  error.found(@reports.get((by.district, by.name, day)))
+}
+
+pub fn State.reports(self, by: Team) -> List<Report> {
+  @reports.all().under((by.district, by.name)).values()
+}
