@@ -92,3 +92,20 @@ pub proof fn rejoining_adds_nobody(before: [Record], after: [Record], team: Text
   require every who in 0..after.size { after[who].has_joined(team) == before[who].has_joined(team) }
   claim tally(after, team, today).ever_signed_up == tally(before, team, today).ever_signed_up
 }
+
+pub data Placing { rank: Int, team: Text, score: Int }
+
+// The teams from first to last. Those with the same score share a rank.
+pub fn ranking(records: [Record], teams: [Text], today: Size) -> List<Placing> {
+  claim result.size == teams.size
+  claim every placing in result {
+    teams.has(placing.team) and placing.score == tally(records, placing.team, today).score
+  }
+
+  scores = teams.map(team => tally(records, team, today).score)
+  placings = List.filled_by(teams.size, i => {
+    Placing { rank: 1 + scores.count(other => other > scores[i]), team: teams[i], score: scores[i] }
+  })
+
+  placings.sorted_by(placing => placing.rank)
+}

@@ -29,3 +29,22 @@ test "a customer who switches leaves their old team" {
   expect tally([ada], "red", 8) == Tally { score: 0, customers: 0, ever_signed_up: 1 }
   expect tally([ada], "blue", 8) == Tally { score: 1, customers: 1, ever_signed_up: 1 }
 }
+
+test "teams are ranked by the customers who stayed, and a tie shares its rank" {
+  records = [
+    ("blue", 1),
+    ("blue", 2),
+    ("gold", 1),
+    ("green", 1),
+    ("red", 3),
+    ("red", 3),
+    ("red", 3),
+  ].map(((team, day)) => Record { contract: contract_with(team, day), joined: [team] })
+
+  expect ranking(records, ["red", "green", "blue", "gold"], 5) == [
+    Placing { rank: 1, team: "blue", score: 2 },
+    Placing { rank: 2, team: "green", score: 1 },
+    Placing { rank: 2, team: "gold", score: 1 },
+    Placing { rank: 4, team: "red", score: 0 },
+  ]
+}

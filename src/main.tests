@@ -230,6 +230,24 @@ test "a plan stands until the selling days end, and the game ends three days lat
   })
 }
 
+test "everyone sees the scores, which count a customer only once they've stayed" with scenarios {
+  with_server(() => {
+    Game { path, sue, ann, bo } = start_game()
+    expect sue.get("{add_district(sue)}/scores").int_at("teams.1.score") == 0
+    _ = bo.put("{path}/teams/blue/plan", station_plan)
+    for n in 1..=3 { _ = sue.post("{path}/days/{n}", "") }
+    early = ann.get("{path}/scores")
+    expect early.json_at("is_final") == "false" and early.int_at("teams.0.score") == 0
+
+    for n in 4..=5 { _ = sue.post("{path}/days/{n}", "") }
+    (final, stayed) =
+      (ann.get("{path}/scores"), bo.get("{path}/teams/blue/days/5").int_at("tally.score"))
+    expect final.json_at("is_final") == "true" and stayed > 0
+    expect final.text_at("teams.0.team") == "blue" and final.int_at("teams.0.score") == stayed
+    expect final.json_at("teams.1") == `{"rank":2,"team":"red","score":0}`
+  })
+}
+
 test "when two requests play the same day, only one does" with scenarios {
   with_server(() => {
     Game { path, sue, .. } = start_game()
@@ -262,7 +280,8 @@ test "a plan that's changed as a day is played counts whole, on that day or the 
 
 fn set_up_customer(name: Str) -> Customer {
   supervisor = sign_up(name)
-  path = "/districts/{supervisor.post("/districts", two_teams.replace("Old", name)).text_at("id")}"
+  setup = two_teams.replace("Old", name).replace(`"blue"`, `"blue",` + json.quote(name))
+  path = "/districts/{supervisor.post("/districts", setup).text_at("id")}"
   _ = supervisor.put("{path}/town", commuters(name, 3))
   promoter = recruit(supervisor, path, "{name}-red", "red")
   leaver = recruit(supervisor, path, "{name}-blue", "blue")

@@ -7,6 +7,7 @@ import server/http
 import server/saved_state { Tx }
 import server/store
 import ./access { Dismissal, Player, Supervisor, Team }
+import ./customers { Placing }
 import ./district { District, Seat, Setup, TeamName }
 import ./market { Market }
 import ./plan { Plan }

@@ -50,3 +50,10 @@ pub fn State.report(self, by: Team, day: Int) -> Report {
 pub fn State.reports(self, by: Team) -> List<Report> {
   @reports.all().under((by.district, by.name)).values()
 }
+
+pub fn State.ranking(self, by: Player) -> List<Placing> {
+  row = @permitted_district(by.district)
+  if row.status is :setting_up { return customers.ranking([], row.setup.teams, 0) }
+  now = @market_of(by.district)
+  customers.ranking(now.records, row.setup.teams, now.days_played)
+}

@@ -3,7 +3,7 @@ import json { Json }
 import server/http { Request, Response, SignedIn }
 import server/verbs { Verbs }
 import ../access
-import ../customers { Tally }
+import ../customers { Placing, Tally }
 import ../report { Report }
 import ../state { database }
 import ./districts
@@ -12,6 +12,7 @@ pub fn add_routes(edit router: http.Router<Text>) {
   router.write("POST /districts/:id/days/:day", play)
   router.read("GET /districts/:id/teams/:team/days", history)
   router.read("GET /districts/:id/teams/:team/days/:day", show)
+  router.read("GET /districts/:id/scores", scores)
 }
 
 fn play(caller: SignedIn<Text>, request: Request, id: Str, day: Int) -> Response {
@@ -37,4 +38,14 @@ fn summary(report: Report) -> DaySummary {
 
 fn show(caller: SignedIn<Text>, request: Request, id: Str, team: Str, day: Int) -> Report {
   database.read(request, state => state.report(access.team(state, caller.id, id, team), day))
+}
+
+data Scores is Json { days_played: Int, is_final: Bool, teams: List<Placing> }
+
+fn scores(caller: SignedIn<Text>, request: Request, id: Str) -> Scores {
+  database.read(request, state => {
+    by = access.player(state, caller.id, id)
+    is_final = state.district(by).status is :finished
+    Scores { days_played: state.days_played(by), is_final, teams: state.ranking(by) }
+  })
 }
