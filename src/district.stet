@@ -1,6 +1,7 @@
 // A district is one game: who supervises it, who competes and for how long.
 import error
 import json { Json }
+import time
 import ./customers { nights_to_stay }
 
 // The name of a district, a corner or a resident.
@@ -26,6 +27,7 @@ pub data Setup is Json {
   teams: Teams,
   selling_days: SellingDays = 10,
   stall_hours: StallHours = 8,  // How long one team's stalls may be open each day, added together.
+  night_hour: time.Hour = 2,    // When each day is played, in UTC.
 }
 
 // Whether the stalls go out on the next day.
@@ -34,9 +36,30 @@ pub fn Setup.sells_after(self, days_played: Size) -> Bool { days_played < @selli
 // The game goes on without stalls until the last customers have had time to stay or leave.
 pub fn Setup.last_day(self) -> Int { @selling_days + nights_to_stay }
 
+// When to play the next day. It's counted from now, and not from the last night, so that after an
+// outage the teams don't lose several days that they had no chance to plan.
+pub fn Setup.night_after(self, now: Moment) -> Moment {
+  offset = 1h * @night_hour
+  (now + 1h - offset).round_up(24h) + offset
+}
+
 pub type Status = setting_up | playing | finished
 
-pub data District { supervisor: Text, setup: Setup, status: Status = :setting_up }
+pub data District {
+  supervisor: Text,
+  setup: Setup,
+  status: Status = :setting_up,
+  next_night: Moment? = none,
+} where (next_night is not none) == (status is :playing)
+
+// Returns the district as it is once a game has started, or once another day has been played.
+pub fn District.after_days(self, days_played: Size, now: Moment) -> District {
+  if days_played >= @setup.last_day() {
+    District { ..self, status: :finished, next_night: none }
+  } else {
+    District { ..self, status: :playing, next_night: @setup.night_after(now) }
+  }
+}
 
 pub fn District.check_setting_up(self) {
   if @status is not :setting_up { fail error.conflict("the game has started", code: "started") }

@@ -3,7 +3,10 @@ import json
 import tasks
 import server/access_test { Customer }
 import server/request_search
-import server/scenarios { Reply, TestClient, anonymous, as_user, day, kill, start, wait }
+import server/scenarios {
+  Reply, TestClient, anonymous, as_user, becomes_true, day, kill, move_clock, power_loss, start,
+  wait,
+}
 import ./clock_time { ClockTime }
 import ./town
 
@@ -245,6 +248,56 @@ test "everyone sees the scores, which count a customer only once they've stayed"
     expect final.json_at("is_final") == "true" and stayed > 0
     expect final.text_at("teams.0.team") == "blue" and final.int_at("teams.0.score") == stayed
     expect final.json_at("teams.1") == `{"rank":2,"team":"red","score":0}`
+  })
+}
+
+test "a day is played each night, until the game is over" with scenarios {
+  with_server(() => {
+    Game { path, ann, .. } = start_game()
+    expect ann.get(path).text_at("next_night") == "2027-03-02T02:00:00.000Z"
+    wait(16h)
+    expect ann.get(path).int_at("days_played") == 0
+    wait(2h)
+    expect ann.get(path).int_at("days_played") == 1
+    wait(day * 6)
+    over = ann.get(path)
+    expect over.int_at("days_played") == 5 and over.text_at("status") == "finished"
+    expect not over.contains("next_night")
+  })
+}
+
+test "after an outage of several nights, just one day is played" with scenarios {
+  with_server(() => {
+    Game { path, ann, .. } = start_game()
+    kill()
+    move_clock(day * 4)
+    start([])
+    wait(1m)
+    expect ann.get(path).int_at("days_played") == 1
+    expect ann.get(path).text_at("next_night") == "2027-03-06T02:00:00.000Z"
+  })
+}
+
+test "whatever fails in the night, the day is played once, with every report" with scenarios {
+  set_time_limit(5m)
+  with_server(() => {
+    Game { path, sue, ann, .. } = start_game()
+    _ = ann.put("{path}/teams/red/plan", station_plan)
+    simulate(() => {
+      move_clock(18h)
+      _ = sue.post("{path}/days/1", "")  // She doesn't know that the night has come.
+      wait(3s)
+    })
+
+    expect becomes_true(2m, () => sue.get(path).int_at("days_played") > 0)
+    report = ann.get("{path}/teams/red/days/1")
+    power_loss()
+    start([])
+    wait(5s)
+    expect sue.get(path).int_at("days_played") == 1
+    expect ann.get("{path}/teams/red/days/1").body == report.body
+    expect report.int_at("sign_ups.size") == report.int_at("tally.customers")
+    expect sue.get("{path}/teams/blue/days").int_at("days.size") == 1
   })
 }
 

@@ -4,6 +4,7 @@ part state_days, state_rules
 
 import error
 import server/http
+import server/jobs
 import server/saved_state { Tx }
 import server/store
 import ./access { Dismissal, Player, Supervisor, Team }
@@ -15,10 +16,13 @@ import ./report { Played, Report }
 import ./street { Stand }
 import ./town { Footfall, Layout, Town }
 
-data DistrictIndexes { supervisor: store.Index<Text> }
+data DistrictIndexes { supervisor: store.Index<Text>, nights: store.Due }
 
 DistrictIndexes is store.Indexes<Text, District> {
-  fn add_keys(edit self, _id: Text, row: District) { @supervisor.add(row.supervisor) }
+  fn add_keys(edit self, _id: Text, row: District) {
+    @supervisor.add(row.supervisor)
+    @nights.add(row.next_night)
+  }
 }
 
 data SeatIndexes { member: store.Index<Text> }
@@ -57,10 +61,10 @@ pub fn State.supervised_by(self, caller: http.SignedIn<Text>) -> List<Text> {
   @districts.all_with_key(it => it.supervisor, caller.id).keys()
 }
 
-pub fn State.district(self, by: Player) -> District { @permitted_district(by.district) }
+pub fn State.district(self, by: Player) -> District { @district_of(by.district) }
 
-fn State.permitted_district(self, id: Str) -> District {
-  @districts.get(id) else panic("a permission is for a district that exists")
+fn State.district_of(self, id: Str) -> District {
+  @districts.get(id) else panic("a permission or a due night is for a district that exists")
 }
 
 pub fn State.remove_district(edit self, by: Supervisor) {
@@ -100,7 +104,7 @@ pub fn State.ask_to_join(edit self, tx: Tx, id: Str) {
 
 // Puts a promoter on a team, which takes them off any other in this district.
 pub fn State.seat(edit self, by: Supervisor, member: Str, team: TeamName) -> Seat {
-  if not @permitted_district(by.district).setup.teams.has(team) {
+  if not @district_of(by.district).setup.teams.has(team) {
     fail error.with_field(error.bad_request("isn't one of this district's teams"), "team")
   }
 
@@ -116,7 +120,7 @@ pub fn State.unseat(edit self, by: Dismissal) {
 }
 
 pub fn State.set_town(edit self, by: Supervisor, take new_town: Town) {
-  @permitted_district(by.district).check_setting_up()
+  @district_of(by.district).check_setting_up()
   @towns.put(by.district, new_town)
 }
 
@@ -129,12 +133,11 @@ fn State.town_of(self, id: Str) -> Town {
 }
 
 // From here on the town is fixed, and teams can plan.
-pub fn State.start(edit self, by: Supervisor, seed: Int) {
-  var row = @permitted_district(by.district)
+pub fn State.start(edit self, by: Supervisor, seed: Int, now: Moment) {
+  row = @district_of(by.district)
   row.check_setting_up()
   @markets.insert(by.district, Market(@town_of(by.district), seed))
-  row.status = :playing
-  @districts.put(by.district, row)
+  @districts.put(by.district, row.after_days(0, now))
 }
 
 // A team has no stalls until it makes a plan.
@@ -143,7 +146,7 @@ pub fn State.plan(self, by: Team) -> Plan {
 }
 
 pub fn State.set_plan(edit self, by: Team, plan: Plan) {
-  row = @permitted_district(by.district)
+  row = @district_of(by.district)
   row.check_playing()
   if not row.setup.sells_after(@market_of(by.district).days_played) {
     fail error.conflict("the selling days are over", code: "selling_over")

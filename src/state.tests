@@ -18,8 +18,13 @@ fn in_setup() -> State {
 }
 
 // Returns whether the rules let `user_id` make this edit.
-fn State.allows(self, user_id: Str, make_edit: fn(edit State)) -> Bool {
-  var after = copy self, tx = saved_state.fake_tx(user_id, Moment.epoch())
+fn State.allows(
+  self,
+  user_id: Str,
+  make_edit: fn(edit State),
+  now: Moment = Moment.epoch(),
+) -> Bool {
+  var after = copy self, tx = saved_state.fake_tx(user_id, now)
   make_edit(edit after)
   saved_state.run_rules(self, after, edit tx)
   tx.broken_rule is none
@@ -68,7 +73,7 @@ fn town_with(corner: district.Name) -> Town {
 fn started() -> State {
   var state = in_setup()
   state.towns.put("d", town_with("Park"))
-  state.start(access.supervisor(state, "sue", "d"), seed: 1)
+  state.start(access.supervisor(state, "sue", "d"), 1, Moment.epoch())
   state
 }
 
@@ -85,7 +90,7 @@ test "only the supervisor changes the town, and only before the game" {
 }
 
 fn play(edit state: State) {
-  state.play_next_day("d") catch _ { panic("the game has a town") }
+  state.play_next_day("d", Moment.epoch()) catch _ { panic("the game has a town") }
 }
 
 fn after_one_day() -> State {
@@ -106,6 +111,12 @@ test "a game moves on one day at a time, and never back" {
   })
 
   expect not in_setup().allows("sue", state => state.markets.put("d", before.market_of("d")))
+}
+
+test "only the supervisor plays a day before its night" {
+  night = Moment.epoch() + 2h
+  expect started().allows("", play, now: night)
+  expect not started().allows(each("", "ann"), play, now: night - 1s)
 }
 
 test "a report is saved as its day is played, and never changes" {

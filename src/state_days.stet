@@ -10,19 +10,26 @@ fn State.market_of(self, id: Str) -> Market {
 }
 
 // The caller names the day, so that a request that's sent twice can't play two.
-pub fn State.play_day(edit self, by: Supervisor, day: Int) {
-  @permitted_district(by.district).check_playing()
+pub fn State.play_day(edit self, by: Supervisor, day: Int, now: Moment) {
+  @district_of(by.district).check_playing()
   next = @market_of(by.district).days_played + 1
   if day != next {
     fail error.conflict("the next day to play is {next}", code: "wrong_day")
   }
 
-  @play_next_day(by.district)
+  @play_next_day(by.district, now)
 }
 
+// Plays each district's next day when its night comes, for as long as the server runs.
+pub fn play_nights() {
+  jobs.when_due(database, state => state.districts.times(it => it.nights), play_night)
+}
+
+fn play_night(edit state: State, edit tx: Tx, id: Str) { state.play_next_day(id, tx.now) }
+
 // The day's reports are saved in the same change as the market that they describe.
-fn State.play_next_day(edit self, id: Str) {
-  var row = @permitted_district(id)
+fn State.play_next_day(edit self, id: Str, now: Moment) {
+  row = @district_of(id)
   (place, before) = (@town_of(id), @market_of(id))
   stands = if row.setup.sells_after(before.days_played) { @stands(id) } else { [] }
 
@@ -33,8 +40,7 @@ fn State.play_next_day(edit self, id: Str) {
     @reports.insert((id, team, after.days_played), played.report_for(team))
   }
 
-  if after.days_played == row.setup.last_day() { row.status = :finished }
-  @districts.put(id, row)
+  @districts.put(id, row.after_days(after.days_played, now))
   @markets.put(id, after)
 }
 
@@ -52,8 +58,8 @@ pub fn State.reports(self, by: Team) -> List<Report> {
 }
 
 pub fn State.ranking(self, by: Player) -> List<Placing> {
-  row = @permitted_district(by.district)
+  row = @district_of(by.district)
   if row.status is :setting_up { return customers.ranking([], row.setup.teams, 0) }
-  now = @market_of(by.district)
-  customers.ranking(now.records, row.setup.teams, now.days_played)
+  latest = @market_of(by.district)
+  customers.ranking(latest.records, row.setup.teams, latest.days_played)
 }

@@ -75,5 +75,12 @@ pub State is saved_state.Stored {
     })
 
     tx.guard_rule("a report is saved as its day is played, and never changes", final_reports)
+
+    on_time = markets.all_changes(before.markets, (id, _, _) => {
+      before.is_supervisor(tx.user_id, id)
+        or (before.districts.get(id)?.next_night is some(night) and night <= tx.now)
+    })
+
+    tx.guard_rule("only the supervisor plays a day before its night", on_time)
   }
 }

@@ -5,7 +5,7 @@ import server/verbs { Verbs }
 import ../access
 import ../customers { Placing, Tally }
 import ../report { Report }
-import ../state { database }
+import ../state { database, play_nights }
 import ./districts
 
 pub fn add_routes(edit router: http.Router<Text>) {
@@ -13,11 +13,12 @@ pub fn add_routes(edit router: http.Router<Text>) {
   router.read("GET /districts/:id/teams/:team/days", history)
   router.read("GET /districts/:id/teams/:team/days/:day", show)
   router.read("GET /districts/:id/scores", scores)
+  router.background(() => play_nights())
 }
 
 fn play(caller: SignedIn<Text>, request: Request, id: Str, day: Int) -> Response {
   database.write(request, caller, (state, tx) => {
-    state.play_day(access.supervisor(state, tx.user_id, id), day)
+    state.play_day(access.supervisor(state, tx.user_id, id), day, tx.now)
     http.json_of(200, districts.view(state, tx.user_id, id))
   })
 }

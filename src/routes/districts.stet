@@ -20,12 +20,20 @@ pub data DistrictView is Json {
   status: Status,
   days_played: Int,
   last_day: Int,
+  next_night: Moment?,
 }
 
 pub fn view(state: State, member: Str, id: Str) -> DistrictView {
   by = access.player(state, member, id)
-  District { setup, status, .. } = state.district(by)
-  DistrictView { id, setup, status, days_played: state.days_played(by), last_day: setup.last_day() }
+  District { setup, status, next_night, .. } = state.district(by)
+  DistrictView {
+    id,
+    setup,
+    status,
+    days_played: state.days_played(by),
+    last_day: setup.last_day(),
+    next_night,
+  }
 }
 
 fn create(caller: SignedIn<Text>, request: Request, setup: Setup) -> Response {
@@ -49,7 +57,8 @@ fn show(caller: SignedIn<Text>, request: Request, id: Str) -> DistrictView {
 
 fn start(caller: SignedIn<Text>, request: Request, id: Str) -> Response {
   database.write(request, caller, (state, tx) => {
-    state.start(access.supervisor(state, tx.user_id, id), seed: Random.below(Int.max_value()))
+    seed = Random.below(Int.max_value())
+    state.start(access.supervisor(state, tx.user_id, id), seed, tx.now)
     http.json_of(200, view(state, tx.user_id, id))
   })
 }
