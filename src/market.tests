@@ -1,4 +1,7 @@
+import json
 import ./fixtures { stand, town_of, walker }
+import ./plan { Offer }
+import ./town { Layout }
 
 // They pass the pier a quarter of an hour apart, so there's no line unless a talk takes longer.
 fn strollers() -> List<Resident> { List.filled_by(90, i => walker([("Pier", 15 * i)])) }
@@ -49,4 +52,34 @@ test "a resident who never stops by themselves signs up on a friend's word" {
   }
 
   expect market.records[1].has_joined("red") == are_friends
+}
+
+const old_market: [u8] = embed "../sample/old-market.json"
+
+// Plays ten selling days and three more in the sample town, and returns red's tally.
+fn play_sample(stands: [Stand], seed: Int) -> Tally {
+  town = Town(json.decode<Layout>(old_market))
+  var market = Market(town, seed)
+  for day in 1..=13 {
+    _ = market.play_day(town, if day <= 10 { stands } else { stands[..0] })
+  }
+
+  market.tally("red")
+}
+
+fn around_town(talk_minutes: Int, offers: [Offer]) -> List<Stand> {
+  [
+    stand("red", "Campus Steps", 550, 670, talk_minutes, offers[0]),
+    stand("red", "Fish Market", 530, 680, talk_minutes, offers[1]),
+    stand("red", "School Gate", 890, 950, talk_minutes, offers[2]),
+  ]
+}
+
+test "in the sample town, it pays to match the offer to the corner and to take some time" {
+  seed = each(0..5)
+  matched: [Offer; 3] = [:big_data, :cheap_calls, :family_plan]
+  careful = play_sample(around_town(10, matched), seed)
+  gifts = play_sample(around_town(2, [Offer.free_gift; 3]), seed)
+  expect gifts.ever_signed_up > careful.ever_signed_up and gifts.score < careful.score
+  expect play_sample(around_town(60, matched), seed).score < careful.score
 }
