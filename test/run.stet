@@ -1,5 +1,5 @@
-// A short check of the built server, with real sockets and files. It's given the program's path in
-// PROGRAM, a free port in PORT, and its address in URL.
+// Plays the largest game that the limits allow on the built server, and kills it halfway. It's
+// given the program's path in PROGRAM, a free port in PORT, and its address in URL.
 import exec
 import json { Json }
 import settings
@@ -8,7 +8,61 @@ import web
 
 data Login is Json { name: Text, password: Text }
 data Joined is Json { token: Text }
-data Made is Json { id: Text }
+
+data Setup is Json { name: Text, teams: List<Text>, selling_days: Int, stall_hours: Int }
+data District is Json { id: Text, status: Text, days_played: Int }
+
+data Stop { corner: Text, at: Text }
+data Resident { name: Text, need: Text, route: List<Stop>, curiosity: Int, patience: Int }
+
+data Town is Json {
+  corners: List<Text>,
+  residents: List<Resident>,
+  friendships: List<(Text, Text)>,
+}
+
+data Stall { corner: Text, opens: Text, closes: Text, offer: Text, talk_minutes: Int }
+data Plan is Json { stalls: List<Stall> }
+
+data Placing { team: Text, score: Int }
+data Scores is Json { is_final: Bool, teams: List<Placing> }
+data Day { sign_ups: Int, cancellations: Int }
+data History is Json { days: List<Day> }
+
+fn longest_name(number: Int) -> Text { "{number}".pad_start(60, 'x') }
+
+// Every route stays on one corner, where all the stalls are, and half of the residents are too shy
+// to stop at most of them. That makes the most work for a night.
+fn largest_town() -> Town {
+  residents = List.filled_by(1_000, who => {
+    route = List.filled_by(12, leg => {
+      Stop { corner: longest_name(0), at: "{(2 * leg).zero_pad(2)}:{(who % 60).zero_pad(2)}" }
+    })
+
+    Resident {
+      name: longest_name(who),
+      need: "calls",
+      route,
+      curiosity: who % 2 * 100,
+      patience: 60,
+    }
+  })
+
+  friendships = List.filled_by(5_000, i => {
+    (longest_name(i % 1_000), longest_name((i + 1 + i / 1_000) % 1_000))
+  })
+
+  Town { corners: List.filled_by(100, i => longest_name(i)), residents, friendships }
+}
+
+fn largest_plan() -> Plan {
+  offers: List<Text> = ["cheap_calls", "big_data", "family_plan", "free_gift"]
+  stalls = offers.map(offer => {
+    Stall { corner: longest_name(0), opens: "00:00", closes: "24:00", offer, talk_minutes: 1 }
+  })
+
+  Plan { stalls }
+}
 
 // Starts the server, and waits until it says that it's ready.
 fn start() -> exec.Child {
@@ -22,10 +76,47 @@ fn start() -> exec.Child {
 fn main() {
   url = settings.url("URL") else panic("URL isn't set")
   var api = web.Client { site: web.site(url) }, server = start()
-  login = Login { name: "ann", password: "a long password" }
+  login = Login { name: "sue", password: "a long password" }
   token = api.post_json<Joined>("/join", json.encode(login)).token
   api.auth = web.bearer_from_secret(copy token, url)
-  _ = api.post_json<Made>("/districts", `{"name":"Old Market","teams":["red"]}`)
+
+  teams = List.filled_by(10, i => "{i}".pad_start(30, 'x'))
+  setup = Setup { name: longest_name(0), teams, selling_days: 60, stall_hours: 96 }
+  id = api.post_json<District>("/districts", json.encode(setup)).id
+  town = largest_town()
+  _ = api.request("/districts/{id}/town", web.Request {
+    method: "PUT",
+    body: :json(json.encode(town)),
+  })
+
+  if api.get_json<Town>("/districts/{id}/town") != town { panic("the town has changed") }
+  _ = api.get("/districts/{id}/corners")
+  _ = api.request("/districts/{id}/start", web.Request { method: "POST" })
+  for team in teams {
+    put = web.Request { method: "PUT", body: :json(json.encode(largest_plan())) }
+    _ = api.request("/districts/{id}/teams/{team}/plan", put)
+  }
+
+  for day in 1..=63 {
+    _ = api.request("/districts/{id}/days/{day}", web.Request { method: "POST" })
+    if day == 30 {
+      _ = exec.stop(server, :kill, 0s)
+      server = start()
+    }
+  }
+
+  scores = api.get_json<Scores>("/districts/{id}/scores")
+  total = scores.teams.sum(placing => placing.score)
+  if not scores.is_final or not (1 <= total <= 1_000) { panic("the scores are impossible") }
+  for Placing { team, score } in scores.teams {
+    _ = api.get("/districts/{id}/teams/{team}/days/1")
+    days = api.get_json<History>("/districts/{id}/teams/{team}/days").days
+    if days.size != 63 or days.sum(day => day.sign_ups - day.cancellations) != score {
+      panic("the reports don't add up to the score")
+    }
+  }
+
+  _ = api.request("/districts/{id}", web.Request { method: "DELETE" })
 
   // On Windows, :term is a kill.
   stopped = exec.stop(server, :term, 10s)
