@@ -7,6 +7,7 @@ import server/scenarios {
   Reply, TestClient, anonymous, as_user, becomes_true, day, kill, move_clock, power_loss, start,
   wait,
 }
+import server/two_worlds
 import ./clock_time { ClockTime }
 import ./town
 
@@ -152,17 +153,18 @@ test "promoters can count passersby, but only the supervisor sees or sets the to
 
 const station_plan = `
   {"stalls": [
-    {"corner": "Station", "opens": "08:00", "closes": "15:00", "offer": "free_gift", "talk_minutes": 5}
+    {"corner": "Station", "opens": "08:00", "closes": "15:00",
+      "offer": "free_gift", "talk_minutes": 5}
   ]}
   `
 
 // A game that has started, with Ann on the red team and Bo on the blue.
 data Game { path: Text, sue: TestClient, ann: TestClient, bo: TestClient }
 
-fn start_game() -> Game {
+fn start_game(residents: Int = 40) -> Game {
   sue = sign_up("sue")
   path = add_district(sue)
-  expect sue.put("{path}/town", commuters("Lee")).status() == 204
+  expect sue.put("{path}/town", commuters("Lee", residents)).status() == 204
   expect sue.post("{path}/start", "").text_at("status") == "playing"
   Game { path, sue, ann: recruit(sue, path, "ann", "red"), bo: recruit(sue, path, "bo", "blue") }
 }
@@ -367,6 +369,58 @@ test "each route keeps districts apart" with scenarios {
 // a panic or gets a 500.
 test "no sequence of requests breaks a rule" (seed: request_search.Seed) with scenarios {
   request_search.run(with_server, seed, set_up_customer)
+}
+
+// This runs in two worlds, and Ann makes her plan in only one. Then Bo and a guest try every route,
+// and the test fails if they're sent anything different.
+test "a rival can't tell that a team has made a plan" with scenarios {
+  set_time_limit(5m)
+  two_worlds.run(with_server, worlds => {
+    Game { path, ann, bo, .. } = start_game(residents: 1)
+    _ = worlds.secretly(
+      owner: ann,
+      outsiders: [bo, anonymous()],
+      () => ann.put("{path}/teams/red/plan", station_plan),
+    )
+
+    _ = bo.post("{path}/days/1", "")
+  })
+}
+
+test "a promoter can't tell what the residents are like, or who their friends are" with scenarios {
+  set_time_limit(5m)
+  two_worlds.run(with_server, worlds => {
+    sue = sign_up("sue")
+    path = add_district(sue)
+    ann = recruit(sue, path, "ann", "red")
+    one = commuters("Lee", 3)
+    other = one
+      .replace(`["Lee 1","Lee 2"]`, `["Lee 0","Lee 2"]`)
+      .replace("08:10", "08:45")
+      .replace("calls", "data")
+    _ = worlds.secretly_either(
+      owner: sue,
+      outsiders: [ann],
+      () => sue.put("{path}/town", one),
+      () => sue.put("{path}/town", other),
+    )
+
+    _ = sue.post("{path}/start", "")
+    _ = ann.put("{path}/teams/red/plan", station_plan)
+    _ = ann.post("{path}/days/1", "")
+  })
+}
+
+test "a supervisor's districts go with their account, even in the middle of a game" with scenarios {
+  with_server(() => {
+    Game { path, sue, ann, bo } = start_game()
+    _ = sue.post("{path}/days/1", "")
+    expect bo.delete("/me").status() == 204
+    expect becomes_true(1m, () => ann.get("{path}/promoters").int_at("promoters.size") == 1)
+    expect sue.delete("/me").status() == 204
+    expect becomes_true(1m, () => ann.get(path).status() == 404)
+    expect ann.get("/teams").int_at("teams.size") == 0
+  })
 }
 
 test "an old session needs the password to delete the account" with scenarios {
