@@ -21,3 +21,24 @@
 6. Each day is played once, and its results never change, even if the server crashes.
 7. A team can't see or change a rival's plan or reports, or see the residents' routes and
    friendships.
+
+## Other rules
+- A promoter joins by asking, and sees nothing of the district until the supervisor gives them a
+  team. Someone who has been removed may ask again. A supervisor can't join their own district.
+- Promoters may join, leave or be moved at any time. Customers, plans and reports stay with the team.
+- Someone outside a district gets 404 for it. A promoter who tries what they may not gets 403.
+- A district's setup can't be changed. Its town can be replaced until the game starts.
+- A plan counts from the next day that's played, and can't be changed after the last selling day.
+- A stall is open from `opens` until just before `closes`, within one day. Stalls may share a corner.
+  Chance decides which one a passerby sees first, and who is first of those in the same minute.
+- Friendship is mutual. Names of corners and residents have up to 60 bytes, and must match exactly.
+- The next night is the first `night_hour` that's at least an hour after the game started or a day
+  was played. Nights that are missed while the server is down aren't made up: one day is played, and
+  the game ends later.
+- A customer who rejoins has to stay three more nights before they score again.
+- A cancellation's reason is `switched` if they signed with a rival, or else `wrong_offer` if it
+  didn't suit them, `rushed` if the talk was under ten minutes, and otherwise `drifted_away`.
+- Teams with the same score share a rank.
+- A member supervises at most 20 districts, and a district has at most 200 promoters, counting those
+  who are waiting for a team.
+- Deleting an account deletes the districts that it supervises, even in the middle of a game.
