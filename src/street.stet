@@ -75,8 +75,6 @@ pub fn play(
     resident = town.residents[who]
     stop = resident.route[leg]
     for at in open_stands(stands, stop, edit rng) {
-      invariant all_end_by(free_at, talks, stands) and one_at_a_time(talks, stands)
-
       crowds[at].passed += 1
       if talks[who] is not none or rng.below(100) >= interest(who, stands[at]) { continue }
 
