@@ -97,9 +97,19 @@ pub data Placing { rank: Int, team: Text, score: Int }
 
 // The teams from first to last. Those with the same score share a rank.
 pub fn ranking(records: [Record], teams: [Text], today: Size) -> List<Placing> {
-  claim result.size == teams.size
+  claim is_permutation(result.map(placing => placing.team), teams)
   claim every placing in result {
-    teams.has(placing.team) and placing.score == tally(records, placing.team, today).score
+    placing.score == tally(records, placing.team, today).score
+      and placing.rank == 1 + result.count(other => other.score > placing.score)
+  }
+
+  // Nobody is listed below a team that did worse, or ranked level with one.
+  claim every i in 0..result.size {
+    every j in i..result.size {
+      result[i].score >= result[j].score
+        and result[i].rank <= result[j].rank
+        and (result[i].rank == result[j].rank) == (result[i].score == result[j].score)
+    }
   }
 
   scores = teams.map(team => tally(records, team, today).score)
