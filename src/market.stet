@@ -25,14 +25,31 @@ pub fn Market.new(town: Town, seed: Int) -> Market {
 
 pub fn Market.tally(self, team: Str) -> Tally { customers.tally(@records, team, @days_played) }
 
-// A day leaves a resident as they were, or ends their contract, or gives them one with the team
-// that they talked to. Only that team is added to those they've joined.
-spec fn follows(after: Record, before: Record, talk: Talk?, stands: [Stand], day: Int) -> Bool {
+// The contract is with the stand's team, for what it offers, after a talk as long as it gives.
+spec fn was_sold_at(contract: Contract, stand: Stand, resident: Resident) -> Bool {
+  contract.team == stand.team
+    and contract.offer == stand.stall.offer
+    and contract.talk_minutes == stand.stall.talk_minutes
+    and contract.suits == (stand.stall.offer.suits == resident.need)
+}
+
+// A day leaves a resident as they were, or ends their contract, or gives them one from the stand
+// that they talked to. Only that team is added to those they've joined. It isn't the team that they
+// were already with, or they'd lose the nights that they had stayed.
+spec fn follows(
+  after: Record,
+  before: Record,
+  resident: Resident,
+  talk: Talk?,
+  stands: [Stand],
+  day: Int,
+) -> Bool {
   if after.contract is some(contract) and after.contract != before.contract {
     contract.day == day
       and talk is some(it)
       and stands.get(it.stand) is some(stand)
-      and stand.team == contract.team
+      and was_sold_at(contract, stand, resident)
+      and not before.is_with(contract.team)
       and every team: Text {
         after.has_joined(team) == (before.has_joined(team) or team == contract.team)
       }
@@ -51,7 +68,14 @@ pub fn Market.play_day(edit self, town: Town, stands: [Stand]) -> Day {
   claim street.talks_could_happen(result.street.talks, town, stands)
   claim street.one_at_a_time(result.street.talks, stands)
   claim every who in 0..@records.size {
-    follows(@records[who], (old @records)[who], result.street.talks[who], stands, @days_played)
+    follows(
+      @records[who],
+      (old @records)[who],
+      town.residents[who],
+      result.street.talks[who],
+      stands,
+      @days_played,
+    )
   }
 
   day = @days_played + 1

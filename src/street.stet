@@ -64,6 +64,9 @@ pub fn play(
 ) -> Street {
   claim talks_could_happen(result.talks, town, stands)
   claim one_at_a_time(result.talks, stands)
+  claim every who, talk in result.talks {
+    if talk is some(it) { interest(who, stands[it.stand]) > 0 }
+  }
 
   var talks = List<Talk?>.filled(town.residents.size, none)
   var crowds = List.filled(stands.size, Crowd {})
