@@ -38,6 +38,8 @@
 - A customer who rejoins has to stay three more nights before they score again.
 - A cancellation's reason is `switched` if they signed with a rival, or else `wrong_offer` if it
   didn't suit them, `rushed` if the talk was under ten minutes, and otherwise `drifted_away`.
+- A sign-up `was_recommended` if, by that morning, their friends' remarks about the team added up in
+  its favor.
 - Teams with the same score share a rank.
 - A member supervises at most 20 districts, and a district has at most 200 promoters, counting those
   who are waiting for a team.

@@ -1,23 +1,26 @@
 import random
 import ./fixtures { stand, town_of, walker }
+import ./street { Talk }
+import ./town { Resident }
+import ./word_of_mouth { Remark }
 
 const teams: [Str; 3] = ["red", "blue", "green"]
 
-// Plays a day, and returns each team's report.
-fn play(edit market: Market, town: Town, stands: [Stand]) -> List<Report> {
+// Plays a day, and returns each team's report, and what really happened.
+fn play(edit market: Market, town: Town, stands: [Stand]) -> (List<Report>, Day) {
   before = copy market
   day = market.play_day(town, stands)
   played = Played { town, stands, before, after: market, day }
-  teams.map(team => played.report_for(team))
+  (teams.map(team => played.report_for(team)), played.day)
 }
 
 test "a report has the team's own stalls, and what was needed at each" {
   needs: List<Need> = [:calls, :data, :data, :family, :family, :family]
-  people = List.filled_by(6, i => town.Resident { ..walker([("Pier", 20 * i)]), need: needs[i] })
+  people = List.filled_by(6, i => Resident { ..walker([("Pier", 20 * i)]), need: needs[i] })
   place = town_of(people + [walker([("Pier", 101)])])
   (blue, red) = (stand("blue", "Park", 0, 200, 5), stand("red", "Pier", 0, 200, 12))
   var market = Market(place, 1)
-  report = play(edit market, place, [blue, red])[0]
+  report = play(edit market, place, [blue, red]).0[0]
   counted = Needs { calls: 1, data: 2, family: 3 }
   expect report.day == 1
   expect report.stalls
@@ -42,7 +45,7 @@ const corners: [Str; 2] = ["Pier", "Park"]
 fn busy_town(edit rng: random.Rng) -> Town {
   people = List.filled_by(30, _ => {
     stops = List.filled_by(rng.below(4), i => (corners[rng.below(2)], 40 * i + rng.below(40)))
-    town.Resident { ..walker(stops), need: Need.all[rng.below(3)], patience: rng.below(15) }
+    Resident { ..walker(stops), need: Need.all[rng.below(3)], patience: rng.below(15) }
   })
 
   town_of(people, List.filled_by(29, i => (i + 1, rng.below(i + 1))))
@@ -61,14 +64,34 @@ fn any_stand(edit rng: random.Rng) -> Stand {
   )
 }
 
-// An auditor's books, kept from nothing but the reports and the residents' routes.
-type Books { customers: Map<Text, (Text, Int)> = Map(), seen: Set<(Text, Text)> = Set() }
+data Sale { team: Text, day: Int, stall: Stall }
 
-fn Books.enter_cancellations(edit self, team: Str, report: Report) {
+// An auditor's books, kept from nothing but the reports, the town and what friends were overheard
+// to say. `word` is what each resident has heard of each team, on balance.
+type Books {
+  customers: Map<Text, Sale> = Map(),
+  seen: Set<(Text, Text)> = Set(),
+  word: Map<(Text, Text), Int> = Map(),
+}
+
+fn resident_named(place: Town, name: Str) -> Resident {
+  place.residents.first_where(it => it.name == name) else panic("nobody has that name")
+}
+
+// `today` is every team's report.
+fn Books.enter_cancellations(edit self, team: Str, report: Report, place: Town, today: [Report]) {
   for gone in report.cancellations {
-    expect @customers.swap_remove(gone.resident) is some((held_by, since))
-      and held_by == team
-      and since == gone.signed_up_on
+    sale = @customers.swap_remove(gone.resident) else panic("they weren't a customer")
+    expect sale.team == team and sale.day == gone.signed_up_on and sale.stall.offer == gone.offer
+
+    has_switched = today.any(each => each.sign_ups.any(it => it.resident == gone.resident))
+    suits = sale.stall.offer.suits == resident_named(place, gone.resident).need
+    expect gone.reason == match (has_switched, suits, sale.stall.talk_minutes >= 10) {
+      (true, _, _) => :switched
+      (false, false, _) => :wrong_offer
+      (false, true, false) => :rushed
+      (false, true, true) => :drifted_away
+    }
   }
 }
 
@@ -76,7 +99,7 @@ fn Books.enter_sign_ups(edit self, team: Str, report: Report, place: Town) {
   var busy = Set<(Int, Int)>()  // Each stall's minutes of talk.
   for sign_up in report.sign_ups {
     stall = report.stalls[sign_up.stall].stall
-    resident = place.residents.first_where(it => it.name == sign_up.resident) else panic("nobody")
+    resident = resident_named(place, sign_up.resident)
     expect resident.route.any(stop => stop.corner == stall.corner and stop.at == sign_up.arrived)
     expect stall.opens.minutes <= sign_up.arrived.minutes <= sign_up.began.minutes
     for minute in sign_up.began.minutes..sign_up.began.minutes + stall.talk_minutes {
@@ -84,15 +107,55 @@ fn Books.enter_sign_ups(edit self, team: Str, report: Report, place: Town) {
     }
 
     expect not @customers.has(sign_up.resident)
-    @customers[sign_up.resident] = (team, report.day)
+    @customers[sign_up.resident] = Sale { team, day: report.day, stall }
     expect sign_up.is_returning == not @seen.add((sign_up.resident, team))
+    expect sign_up.was_recommended == ((@word.get((sign_up.resident, team)) else 0) > 0)
+  }
+
+  expect report.sign_ups.map(it => it.began.minutes).is_sorted()
+}
+
+// Friends talk overnight, so this comes after the day's sign-ups.
+fn Books.enter_remarks(edit self, team: Str, report: Report, place: Town, remarks: [Remark]) {
+  var praise = 0, blame = 0
+  for remark in remarks.filter(it => it.team == team) {
+    edit word = @word.get_or_insert((place.residents[remark.listener].name, team), 0)
+    speaker = place.residents[remark.speaker].name
+    match remark.tone {
+      :recommends => {
+        expect @customers.get(speaker)?.team == team
+        praise += 1
+        if word < 3 { word += 1 }
+      }
+      :warns => {
+        expect report.cancellations.any(gone => gone.resident == speaker)
+        blame += 1
+        if word > -3 { word -= 1 }
+      }
+    }
+  }
+
+  expect report.recommendations == praise and report.warnings == blame
+}
+
+fn check_stalls(team: Str, report: Report, place: Town, stands: [Stand], talks: [Talk?]) {
+  own = List.filled_by(stands.size, at => at).filter(at => stands[at].team == team)
+  expect report.stalls.map(it => it.stall) == own.map(at => stands[at].stall)
+  stops = place.residents.flat_map(resident => resident.route)
+  for i, StallReport { stall, passed, missed, talks: talk_count, needs } in report.stalls {
+    expect passed == stops.count(stop => {
+      stop.corner == stall.corner and stall.opens.minutes <= stop.at.minutes < stall.closes.minutes
+    })
+
+    expect talk_count == talks.count(talk => talk?.stand == own[i])
+    expect talk_count == needs.calls + needs.data + needs.family and talk_count + missed <= passed
   }
 }
 
 fn Books.tally(self, team: Str, day: Int) -> Tally {
   Tally {
-    score: @customers.count((_, held) => held.0 == team and day - held.1 >= 3),
-    customers: @customers.count((_, held) => held.0 == team),
+    score: @customers.count((_, held) => held.team == team and day - held.day >= 3),
+    customers: @customers.count((_, held) => held.team == team),
     ever_signed_up: @seen.count(pair => pair.1 == team),
   }
 }
@@ -104,9 +167,17 @@ fn audit(seed: Int) -> List<Report> {
   var market = Market(place, seed)
   for day in 1..=12 {
     stands = List.filled_by(rng.below(7), _ => any_stand(edit rng))
-    reports = play(edit market, place, stands)
-    for i, team in teams { books.enter_cancellations(team, reports[i]) }
+    (reports, happened) = play(edit market, place, stands)
+    for i, team in teams {
+      check_stalls(team, reports[i], place, stands, happened.street.talks)
+    }
+
+    for i, team in teams { books.enter_cancellations(team, reports[i], place, reports) }
     for i, team in teams { books.enter_sign_ups(team, reports[i], place) }
+    for i, team in teams {
+      books.enter_remarks(team, reports[i], place, happened.remarks)
+    }
+
     for i, team in teams { expect reports[i].tally == books.tally(team, day) }
     all += reports
   }
@@ -119,10 +190,11 @@ test "every sign-up could have happened, and the reports add up to the scores" (
 }
 
 test "the audited games have rejoining, switching, waiting and word of mouth in them" {
-  reports = audit(1) + audit(2) + audit(3)
+  reports = List.filled_by(20, audit).flatten()
   sign_ups = reports.flat_map(report => report.sign_ups)
   expect sign_ups.any(it => it.is_returning) and sign_ups.any(it => it.began != it.arrived)
   expect sign_ups.any(it => it.was_recommended) and sign_ups.any(it => not it.was_recommended)
-  expect reports.any(report => report.cancellations.any(gone => gone.reason is :switched))
+  reasons = reports.flat_map(report => report.cancellations.map(gone => gone.reason))
+  expect Reason.all.all(reason => reasons.has(reason))
   expect reports.any(it => it.recommendations > 0) and reports.any(it => it.warnings > 0)
 }
