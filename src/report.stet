@@ -43,11 +43,63 @@ pub data Played {
   day: Day,
 }
 
+// The resident signed today, after a talk at one of this team's stalls.
+spec fn Played.has_signed(self, who: Int, team: Str) -> Bool {
+  @day.street.talks.get(who) is some(some(talk))
+    and @stands.get(talk.stand) is some(stand)
+    and stand.team == team
+    and @after.records.get(who) is some(record)
+    and record.contract?.day == @after.days_played
+}
+
+// The sign-up is this resident's, and says how they stood with the team that morning.
+spec fn Played.describes(self, sign_up: SignUp, who: Int, team: Str) -> Bool {
+  @town.residents.get(who) is some(resident)
+    and sign_up.resident == resident.name
+    and @before.records.get(who) is some(earlier)
+    and sign_up.is_returning == earlier.has_joined(team)
+    and sign_up.was_recommended == (@before.opinions.held(who, team) > 0)
+}
+
+spec fn Played.has_left(self, who: Int, team: Str) -> Bool {
+  @before.records.get(who)?.contract?.team == team
+    and @after.records.get(who)?.contract?.team != team
+}
+
 pub fn Played.report_for(self, team: Str) -> Report {
-  claim result.tally == @after.tally(team)
+  claim result.day == @after.days_played and result.tally == @after.tally(team)
+  claim result.stalls.map(it => it.stall)
+    == @stands.filter(it => it.team == team).map(it => it.stall)
+
+  // It lists nobody but the team's own sign-ups, and leaves none of them out.
+  claim every sign_up in result.sign_ups {
+    any who in 0..@town.residents.size { @has_signed(who, team) and @describes(sign_up, who, team) }
+  }
+
+  claim every who in 0..@town.residents.size {
+    if @has_signed(who, team) {
+      any sign_up in result.sign_ups { @describes(sign_up, who, team) }
+    }
+  }
+
+  // Its cancellations are the team's own, and there are as many as it lost customers.
+  claim every gone in result.cancellations {
+    any who in 0..@town.residents.size {
+      gone.resident == @town.residents[who].name and @has_left(who, team)
+    }
+  }
+
+  claim result.cancellations.size
+    == range_list(0, @town.residents.size).count(who => @has_left(who, team))
 
   var stalls = List<StallReport>(), sign_ups = List<SignUp>()
   for at, stand in @stands {
+    invariant every who in 0..@town.residents.size {
+      if @has_signed(who, team) and @day.street.talks[who] is some(talk) and talk.stand < at {
+        any sign_up in sign_ups { @describes(sign_up, who, team) }
+      }
+    }
+
     if stand.team != team { continue }
     sign_ups += @sign_ups_at(at, stalls.size)
     stalls.push(@stall_report(at))
@@ -91,6 +143,12 @@ fn Played.stall_report(self, at: Size) -> StallReport {
 
 // `at` is the stall's position among every team's, and `stall` is its position in the report.
 fn Played.sign_ups_at(self, at: Size, stall: Size) -> List<SignUp> {
+  claim every who in 0..@town.residents.size {
+    if @has_signed(who, @stands[at].team) and @day.street.talks[who]?.stand == at {
+      any sign_up in result { @describes(sign_up, who, @stands[at].team) }
+    }
+  }
+
   team = @stands[at].team
   var found = List<SignUp>()
   for who, resident in @town.residents {
