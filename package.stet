@@ -6,3 +6,6 @@ limits src/main.stet
   may read $BACKUP_SENT
   // `including` lets an operator link a subfolder to another disk, which they name in MORE_DATA.
   may edit ($DATA or data) including $MORE_DATA
+
+  // A change that skipped the proof would be free to break the rules in state_rules.stet.
+  nobody may use saved_state.Tx.skip_proof

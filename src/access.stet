@@ -39,10 +39,9 @@ pub check Team { pub readonly district: Text, pub readonly name: Text }
 
 // The supervisor may act for any team, as to coach it or to play a rival.
 pub fn team(state: State, member: Str, district: Str, name: Str) -> Team {
-  claim if succeeds {
-    state.is_supervisor(member, district) or state.team_of(member, district) == name
-  }
-
+  claim succeeds
+    == (state.has_team(district, name)
+      and (state.is_supervisor(member, district) or state.team_of(member, district) == name))
   claim if succeeds { result.district == district and result.name == name }
 
   teams = state.district(player(state, member, district)).setup.teams
@@ -59,7 +58,7 @@ pub check Dismissal { pub readonly district: Text, pub readonly promoter: Text }
 
 // A promoter may leave, but only the supervisor removes someone else.
 pub fn dismissal(state: State, member: Str, district: Str, promoter: Str) -> Dismissal {
-  claim if succeeds { member == promoter or state.is_supervisor(member, district) }
+  claim succeeds == (member == promoter or state.is_supervisor(member, district))
   claim if succeeds { result.district == district and result.promoter == promoter }
 
   if member != promoter { _ = supervisor(state, member, district) }

@@ -57,6 +57,10 @@ pub fn State.is_supervisor(self, member: Str, district: Str) -> Bool {
   @districts.get(district) is some(row) and row.supervisor == member
 }
 
+pub spec fn State.has_team(self, district: Str, team: Str) -> Bool {
+  @districts.row(district) is some(row) and row.setup.teams.any(each => each == team)
+}
+
 pub fn State.supervised_by(self, caller: http.SignedIn<Text>) -> List<Text> {
   @districts.all_with_key(it => it.supervisor, caller.id).keys()
 }

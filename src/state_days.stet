@@ -25,7 +25,11 @@ pub fn play_nights() {
   jobs.when_due(database, state => state.districts.times(it => it.nights), play_night)
 }
 
-fn play_night(edit state: State, edit tx: Tx, id: Str) { state.play_next_day(id, tx.now) }
+fn play_night(edit state: State, edit tx: Tx, id: Str) {
+  is_due = state.district_of(id).next_night is some(night) and night <= tx.now
+  if not is_due { panic("`when_due` waits for the night") }
+  state.play_next_day(id, tx.now)
+}
 
 // The day's reports are saved in the same change as the market that they describe.
 fn State.play_next_day(edit self, id: Str, now: Moment) {

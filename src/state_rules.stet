@@ -6,6 +6,7 @@ pub State is saved_state.Stored {
 
   // This runs after every change, whichever route or job made it. If a rule is broken, nothing is
   // saved. A rule with a message is one that a request may break, and gets 409 with that text.
+  // It's proved that no route or job breaks the others.
   fn rules(before: State, after: State, edit tx: Tx) {
     // A new table won't compile until it's listed here.
     State { districts, seats, towns, plans, markets, reports } = after
@@ -15,10 +16,11 @@ pub State is saved_state.Stored {
       _ => (was else now)?.supervisor == some(tx.user_id)
     })
 
-    tx.guard_rule(
+    kept_own_districts = tx.keeps_rule(
       "only its supervisor adds or removes a district, whose setup is fixed",
       own_districts,
     )
+    proved require kept_own_districts
 
     few_districts = districts.all_new_values(
       before.districts,
@@ -35,10 +37,11 @@ pub State is saved_state.Stored {
       before.is_supervisor(tx.user_id, id) or (member == tx.user_id and now?.team is none)
     })
 
-    tx.guard_rule(
+    kept_own_seats = tx.keeps_rule(
       "a promoter may ask or leave, but only the supervisor gives them a team",
       own_seats,
     )
+    proved require kept_own_seats
 
     few_seats = seats.all_changes(before.seats, ((id, _), _, _) => seats.count_under(id) <= 200)
     tx.guard_rule(
@@ -52,13 +55,16 @@ pub State is saved_state.Stored {
         and (not districts.has(id) or before.districts.get(id)?.status is some(:setting_up))
     })
 
-    tx.guard_rule("only the supervisor changes the town, and only before the game", own_towns)
+    kept_own_towns =
+      tx.keeps_rule("only the supervisor changes the town, and only before the game", own_towns)
+    proved require kept_own_towns
 
     own_plans = plans.all_changes(before.plans, ((id, team), _, _) => {
       before.is_supervisor(tx.user_id, id) or before.team_of(tx.user_id, id) == team
     })
 
-    tx.guard_rule("only a team or its supervisor changes its plan", own_plans)
+    kept_own_plans = tx.keeps_rule("only a team or its supervisor changes its plan", own_plans)
+    proved require kept_own_plans
 
     one_day = markets.all_changes(before.markets, (id, was, now) => match (was, now) {
       (none, some(first)) => first.days_played == 0
@@ -66,7 +72,8 @@ pub State is saved_state.Stored {
       (_, none) => not districts.has(id)
     })
 
-    tx.guard_rule("a game moves on one day at a time, and never back", one_day)
+    kept_one_day = tx.keeps_rule("a game moves on one day at a time, and never back", one_day)
+    proved require kept_one_day
 
     final_reports = reports.all_changes(before.reports, ((id, _, day), was, _) => {
       if was is not none { return not districts.has(id) }
@@ -74,13 +81,16 @@ pub State is saved_state.Stored {
         and markets.read(id, row => row.days_played) == day
     })
 
-    tx.guard_rule("a report is saved as its day is played, and never changes", final_reports)
+    kept_final_reports =
+      tx.keeps_rule("a report is saved as its day is played, and never changes", final_reports)
+    proved require kept_final_reports
 
     on_time = markets.all_changes(before.markets, (id, _, _) => {
       before.is_supervisor(tx.user_id, id)
         or (before.districts.get(id)?.next_night is some(night) and night <= tx.now)
     })
 
-    tx.guard_rule("only the supervisor plays a day before its night", on_time)
+    kept_on_time = tx.keeps_rule("only the supervisor plays a day before its night", on_time)
+    proved require kept_on_time
   }
 }
