@@ -108,6 +108,13 @@ pub fn Market.play_day(edit self, town: Town, stands: [Stand]) -> Day {
   Day { street: today, remarks }
 }
 
+// This is `play_day` in a form that a claim can call. Only claims use it.
+pub fn Market.after_day(self, town: Town, stands: [Stand]) -> (Market, Day) {
+  var next = copy self
+  day = next.play_day(town, stands)
+  (next, day)
+}
+
 fn contract_for(resident: Resident, stand: Stand, day: Size) -> Contract {
   Stall { offer, talk_minutes, .. } = stand.stall
   Contract { team: stand.team, day, offer, talk_minutes, suits: offer.suits == resident.need }

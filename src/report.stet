@@ -68,8 +68,7 @@ spec fn Played.has_left(self, who: Int, team: Str) -> Bool {
 
 pub fn Played.report_for(self, team: Str) -> Report {
   claim result.day == @after.days_played and result.tally == @after.tally(team)
-  claim result.stalls.map(it => it.stall)
-    == @stands.filter(it => it.team == team).map(it => it.stall)
+  claim result.stalls.map(it => it.stall) == street.stalls_of(@stands, team)
 
   // It lists nobody but the team's own sign-ups, and leaves none of them out.
   claim every sign_up in result.sign_ups {

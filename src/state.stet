@@ -11,7 +11,7 @@ import ./access { Dismissal, Player, Supervisor, Team }
 import ./customers { Placing }
 import ./district { District, Seat, Setup, TeamName }
 import ./market { Market }
-import ./plan { Plan }
+import ./plan { Plan, Stall }
 import ./report { Played, Report }
 import ./street { Stand }
 import ./town { Footfall, Layout, Town }

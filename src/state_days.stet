@@ -48,9 +48,29 @@ fn State.play_next_day(edit self, id: Str, now: Moment) {
   @markets.put(id, after)
 }
 
+spec fn State.planned(self, id: Str, team: Str) -> [Stall] {
+  @plans.row((id, team))?.stalls else []
+}
+
+// Every stall in the district's plans, once and under its own team's name, and no others.
 fn State.stands(self, id: Str) -> List<Stand> {
+  claim every team: Text { street.stalls_of(result, team) == @planned(id, team) }
+
   plans = @plans.all().under(id).to_list()
-  plans.flat_map((((_, team), plan)) => plan.stalls.map(stall => Stand { team, stall }))
+  var stands = List<Stand>()
+  for done, ((_, team), plan) in plans {
+    invariant every name: Text {
+      if any i in 0..done { plans[i].0.1 == name } {
+        street.stalls_of(stands, name) == @planned(id, name)
+      } else {
+        street.stalls_of(stands, name).size == 0
+      }
+    }
+
+    stands += plan.stalls.map(stall => Stand { team, stall })
+  }
+
+  stands
 }
 
 pub fn State.report(self, by: Team, day: Int) -> Report {

@@ -92,5 +92,45 @@ pub State is saved_state.Stored {
 
     kept_on_time = tx.keeps_rule("only the supervisor plays a day before its night", on_time)
     proved require kept_on_time
+
+    // This is only proved, since to check it would be to play each day twice.
+    if not tx.skips_proof {
+      proved require every id: Text {
+        if before.markets.row(id) is some(earlier) and markets.row(id) is some(later) {
+          identical(earlier, later) or after.has_next_day(before, id, earlier)
+        }
+      }
+    }
+  }
+}
+
+// The district has been moved on by playing its own market in its own town, with just the stalls
+// in its teams' plans, or with none once the selling days are over.
+spec fn State.has_next_day(self, before: State, id: Str, earlier: Market) -> Bool {
+  (some(row), some(place)) = (before.districts.row(id), before.towns.row(id)) else return false
+  if earlier.days_played >= row.setup.selling_days {
+    return @has_results(id, row.setup, earlier, place, [])
+  }
+
+  if before.stands(id) returns stands { @has_results(id, row.setup, earlier, place, stands) }
+}
+
+// What's saved is the market that this day leads to, and each team's own report of it.
+spec fn State.has_results(
+  self,
+  id: Str,
+  setup: Setup,
+  earlier: Market,
+  place: Town,
+  stands: [Stand],
+) -> Bool {
+  if earlier.after_day(place, stands) returns (later, day) {
+    identical(@markets.row(id), some(later)) and every team in setup.teams {
+      if Played { town: place, stands, before: earlier, after: later, day }.report_for(
+        team
+      ) returns report {
+        @reports.row((id, team, later.days_played)) == report
+      }
+    }
   }
 }

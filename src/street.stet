@@ -7,6 +7,10 @@ import ./town { Percent, Resident, Stop, Town }
 // A team's stall, out on its corner.
 pub data Stand { team: Text, stall: Stall }
 
+pub spec fn stalls_of(stands: [Stand], team: Str) -> [Stall] {
+  stands.filter(it => it.team == team).map(it => it.stall)
+}
+
 // `stand` is a position in the day's stands. `began` is after `arrived` if there was a line.
 pub data Talk { stand: Size, arrived: ClockTime, began: ClockTime }
 
