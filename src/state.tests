@@ -1,5 +1,8 @@
 // These tests break each rule in `State.rules` on purpose. The routes never do, so nothing else
 // would notice if a rule were weakened or removed.
+import ./district { Status }
+import ./fixtures { stand, town_of, walker }
+import ./plan { Stalls }
 
 fn new_district(supervisor: Str) -> District {
   District { supervisor, setup: Setup { name: "Old Market", teams: ["red", "blue"] } }
@@ -17,17 +20,26 @@ fn in_setup() -> State {
   state
 }
 
-// Returns whether the rules let `user_id` make this edit.
+// Returns the first rule that `user_id` would break by making this edit.
+fn State.rule_against(
+  self,
+  user_id: Str,
+  make_edit: fn(edit State),
+  now: Moment = Moment.epoch(),
+) -> Text? {
+  var after = copy self, tx = saved_state.fake_tx(user_id, now)
+  make_edit(edit after)
+  saved_state.run_rules(self, after, edit tx)
+  (tx.broken_rule?.text()).map(line => copy Str(line))
+}
+
 fn State.allows(
   self,
   user_id: Str,
   make_edit: fn(edit State),
   now: Moment = Moment.epoch(),
 ) -> Bool {
-  var after = copy self, tx = saved_state.fake_tx(user_id, now)
-  make_edit(edit after)
-  saved_state.run_rules(self, after, edit tx)
-  tx.broken_rule is none
+  @rule_against(user_id, make_edit, now) is none
 }
 
 test "only its supervisor adds or removes a district, whose setup is fixed" {
@@ -93,24 +105,88 @@ fn play(edit state: State) {
   state.play_next_day("d", Moment.epoch()) catch _ { panic("the game has a town") }
 }
 
-fn after_one_day() -> State {
+fn after_days(count: Int) -> State {
   var state = started()
-  play(edit state)
+  for _ in 0..count { play(edit state) }
   state
 }
 
 test "a game moves on one day at a time, and never back" {
-  before = after_one_day()
+  rule = "a game moves on one day at a time, and never back"
+  before = after_days(1)
   first = started().market_of("d")
   expect before.allows("sue", play)
-  expect not before.allows("sue", state => state.markets.put("d", first))
-  expect not before.allows("sue", state => state.markets.remove("d"))
-  expect not before.allows("sue", state => {
-    play(edit state)
-    play(edit state)
-  })
+  expect before.rule_against("sue", state => state.markets.put("d", first)) == rule
+  expect before.rule_against("sue", state => state.markets.remove("d")) == rule
+  expect before.rule_against("sue", state => for _ in 0..2 { play(edit state) }) == rule
+  expect in_setup().rule_against("sue", state => state.markets.put("d", before.market_of("d")))
+    == rule
+}
 
-  expect not in_setup().allows("sue", state => state.markets.put("d", before.market_of("d")))
+fn set_status(edit state: State, status: Status) {
+  next_night = if status is :playing { some(Moment.epoch()) } else { none }
+  state.districts.put("d", District { ..state.district_of("d"), status, next_night })
+}
+
+test "a district's status follows the days that it has played" {
+  rule = "a district's status follows the days that it has played"
+  for (before, right) in [
+    (in_setup(), Status.setting_up),
+    (after_days(0), Status.playing),
+    (after_days(12), Status.playing),
+    (after_days(13), Status.finished),
+  ] {
+    for status in Status.all {
+      broken = before.rule_against("sue", state => set_status(edit state, status))
+      expect broken == if status == right { none } else { some(rule) }
+    }
+  }
+
+  expect after_days(12).allows("sue", play)
+  expect after_days(12).rule_against("sue", state => {
+    play(edit state)
+    set_status(edit state, :playing)
+  }) == rule
+
+  expect started().rule_against("sue", state => state.districts.remove("d")) == rule
+}
+
+fn State.rule_against_plan(self, team: Str, stands: [Stand]) -> Text? {
+  stalls = Stalls.of(stands.map(it => it.stall)) else panic("too many stalls")
+  @rule_against("sue", state => state.plans.put(("d", team), Plan { stalls }))
+}
+
+test "a plan fits its town and hours, and is made for a selling day" {
+  rule = "a plan fits its town and hours, and is made for a selling day"
+  half = stand("red", "Park", 0, 240, 5)
+  expect after_days(9).rule_against_plan("red", [half, half]) is none
+  expect after_days(10).rule_against_plan("red", [half]) == rule
+  expect started().rule_against_plan("red", [half, stand("red", "Park", 0, 241, 5)]) == rule
+  expect started().rule_against_plan("red", [stand("red", "Pier", 0, 240, 5)]) == rule
+  expect started().rule_against_plan("green", [half]) == rule
+  expect in_setup().rule_against_plan("red", []) == rule
+
+  var planned = started()
+  planned.plans.put(("d", "red"), Plan { stalls: [] })
+  expect planned.rule_against("sue", state => state.plans.remove(("d", "red"))) == rule
+}
+
+test "a game starts with its town's residents, and no customers" {
+  var before = in_setup()
+  before.towns.put("d", town_with("Park"))
+  for size in 1..=2 {
+    broken = before.rule_against("sue", state => {
+      state.markets.put("d", Market(town_of(List.filled(size, walker([]))), 1))
+      set_status(edit state, :playing)
+    })
+
+    expect broken
+      == if size == 1 {
+        none
+      } else {
+        some("a game starts with its town's residents, and no customers")
+      }
+  }
 }
 
 test "only the supervisor plays a day before its night" {
@@ -120,7 +196,7 @@ test "only the supervisor plays a day before its night" {
 }
 
 test "a report is saved as its day is played, and never changes" {
-  before = after_one_day()
+  before = after_days(1)
   saved = error.found(before.reports.get(("d", "red", 1)))
   expect not before.allows("sue", state => state.reports.put(("d", "red", 1), Report {
     ..saved,
@@ -132,7 +208,7 @@ test "a report is saved as its day is played, and never changes" {
 }
 
 test "deleting a district leaves none of its rows" {
-  var before = after_one_day()
+  var before = after_days(1)
   before.plans.put(("d", "red"), Plan { stalls: [] })
   var after = copy before, tx = saved_state.fake_tx("sue", Moment.epoch())
   after.remove_district(access.supervisor(after, "sue", "d"))

@@ -93,6 +93,30 @@ pub State is saved_state.Stored {
     kept_on_time = tx.keeps_rule("only the supervisor plays a day before its night", on_time)
     proved require kept_on_time
 
+    in_step = districts.all_changes(before.districts, (id, _, _) => after.stays_in_step(before, id))
+      and markets.all_changes(before.markets, (id, _, _) => after.stays_in_step(before, id))
+    kept_in_step = tx.keeps_rule("a district's status follows the days that it has played", in_step)
+    proved require kept_in_step
+
+    fair_plans = plans.all_changes(before.plans, ((id, team), _, now) => match now {
+      some(plan) => before.may_plan(id, team, plan)
+      none => not districts.has(id)
+    })
+
+    kept_fair_plans =
+      tx.keeps_rule("a plan fits its town and hours, and is made for a selling day", fair_plans)
+    proved require kept_fair_plans
+
+    fair_start = markets.all_changes(before.markets, (id, was, now) => match (was, now) {
+      (none, some(first)) => towns.get(id)?.residents.size == first.records.size
+        and first.records.all(record => record.contract is none and record.joined.is_empty())
+      _ => true
+    })
+
+    kept_fair_start =
+      tx.keeps_rule("a game starts with its town's residents, and no customers", fair_start)
+    proved require kept_fair_start
+
     // This is only proved, since to check it would be to play each day twice.
     if not tx.skips_proof {
       proved require every id: Text {
@@ -102,6 +126,30 @@ pub State is saved_state.Stored {
       }
     }
   }
+}
+
+// A proof starts from any rows at all, so this can only ask that no change puts them out of step.
+fn State.stays_in_step(self, before: State, id: Str) -> Bool {
+  @is_in_step(id) or not before.is_in_step(id)
+}
+
+fn State.is_in_step(self, id: Str) -> Bool {
+  match (@districts.get(id), @markets.read(id, row => row.days_played)) {
+    (none, days) => days is none
+    (some(row), none) => row.status is :setting_up
+    (some(row), some(days)) => {
+      row.status == if days < row.setup.selling_days + 3 { :playing } else { :finished }
+    }
+  }
+}
+
+fn State.may_plan(self, id: Str, team: Str, plan: Plan) -> Bool {
+  (some(row), some(place)) = (@districts.get(id), @towns.get(id)) else return false
+  row.setup.teams.any(each => each == team)
+    and @markets.read(id, it => it.days_played < row.setup.selling_days) == true
+    and plan.stalls.all(stall => place.corners.has(stall.corner))
+    and plan.stalls.sum(stall => stall.closes.minutes - stall.opens.minutes)
+      <= row.setup.stall_hours * 60
 }
 
 // The district has been moved on by playing its own market in its own town, with just the stalls
