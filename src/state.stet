@@ -8,13 +8,13 @@ import server/jobs
 import server/saved_state { Tx }
 import server/store
 import ./access { Dismissal, Player, Supervisor, Team }
-import ./customers { Placing }
+import ./customers { Contract, Placing }
 import ./district { District, Seat, Setup, TeamName }
 import ./market { Market }
 import ./plan { Plan, Stall }
 import ./report { Played, Report }
 import ./street { Stand }
-import ./town { Footfall, Layout, Town }
+import ./town { Footfall, Layout, Resident, Town }
 
 data DistrictIndexes { supervisor: store.Index<Text>, nights: store.Due }
 

@@ -189,6 +189,43 @@ test "a game starts with its town's residents, and no customers" {
   }
 }
 
+fn town_passing(corner: Str, minute: Int) -> Town {
+  town_of(List.filled(20, Resident { ..walker([(corner, minute)]), patience: 60 }))
+}
+
+const planned_stand = stand("red", "Park", 100, 200, 10, :free_gift)
+
+// The district has the town `saved`, and its only plan is red's `planned_stand`. This tries to save
+// a day that was played with the stand `played`, and in a town whose residents all pass it in time.
+fn rule_against_sales(saved: Town, played: Stand, days_played: Int = 0) -> Text? {
+  var before = in_setup()
+  before.towns.put("d", copy saved)
+  before.start(access.supervisor(before, "sue", "d"), 1, Moment.epoch())
+  for _ in 0..days_played { play(edit before) }
+  before.plans.put(("d", "red"), Plan { stalls: [planned_stand.stall] })
+
+  var market = before.market_of("d")
+  _ = market.play_day(town_passing(played.stall.corner, 150), [played])
+  expect market.tally(played.team).customers > 0
+  before.rule_against("sue", state => state.markets.put("d", copy market))
+}
+
+test "a team signs up only those who pass one of its planned stalls" {
+  rule = "a team signs up only those who pass one of its planned stalls"
+  expect rule_against_sales(town_passing("Park", each(100, 190)), planned_stand, each(0, 9)) is none
+  expect rule_against_sales(town_passing("Park", each(99, 191)), planned_stand) == rule
+  expect rule_against_sales(town_passing("Pier", 150), planned_stand) == rule
+  expect rule_against_sales(town_passing("Park", 150), planned_stand, days_played: 10) == rule
+
+  for unplanned in [
+    stand("blue", "Park", 100, 200, 10, :free_gift),
+    stand("red", "Park", 100, 200, 10, :cheap_calls),
+    stand("red", "Park", 100, 200, 5, :free_gift),
+  ] {
+    expect rule_against_sales(town_passing("Park", 150), unplanned) == rule
+  }
+}
+
 test "only the supervisor plays a day before its night" {
   night = Moment.epoch() + 2h
   expect started().allows("", play, now: night)

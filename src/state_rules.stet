@@ -117,6 +117,15 @@ pub State is saved_state.Stored {
       tx.keeps_rule("a game starts with its town's residents, and no customers", fair_start)
     proved require kept_fair_start
 
+    real_sales = markets.all_changes(before.markets, (id, was, now) => match (was, now) {
+      (some(earlier), some(later)) => before.could_have_sold(id, earlier, later)
+      _ => true
+    })
+
+    kept_real_sales =
+      tx.keeps_rule("a team signs up only those who pass one of its planned stalls", real_sales)
+    proved require kept_real_sales
+
     // This is only proved, since to check it would be to play each day twice.
     if not tx.skips_proof {
       proved require every id: Text {
@@ -150,6 +159,29 @@ fn State.may_plan(self, id: Str, team: Str, plan: Plan) -> Bool {
     and plan.stalls.all(stall => place.corners.has(stall.corner))
     and plan.stalls.sum(stall => stall.closes.minutes - stall.opens.minutes)
       <= row.setup.stall_hours * 60
+}
+
+fn State.could_have_sold(self, id: Str, earlier: Market, later: Market) -> Bool {
+  (some(row), some(place)) = (@districts.get(id), @towns.get(id)) else return false
+  every who, record in later.records {
+    record.contract is none
+      or record.contract == earlier.records.get(who)?.contract
+      or (earlier.days_played < row.setup.selling_days
+        and record.contract is some(contract)
+        and @plans.get((id, contract.team)) is some(plan)
+        and place.residents.get(who) is some(resident)
+        and plan.stalls.any(stall => could_sell(stall, contract, resident)))
+  }
+}
+
+// The stall sells these terms, and the resident passes it while it's open and has time for a talk.
+fn could_sell(stall: Stall, contract: Contract, resident: Resident) -> Bool {
+  stall.offer == contract.offer
+    and stall.talk_minutes == contract.talk_minutes
+    and resident.route.any(stop => {
+      stop.corner == stall.corner
+        and stall.opens.minutes <= stop.at.minutes <= stall.closes.minutes - stall.talk_minutes
+    })
 }
 
 // The district has been moved on by playing its own market in its own town, with just the stalls
