@@ -3,6 +3,7 @@ import server/http { Request, Response, SignedIn }
 import server/verbs { Verbs }
 import ../access
 import ../plan { Plan }
+import ../replies
 import ../state { database }
 
 pub fn add_routes(edit router: http.Router<Text>) {
@@ -13,7 +14,7 @@ pub fn add_routes(edit router: http.Router<Text>) {
 }
 
 fn show(caller: SignedIn<Text>, request: Request, id: Str, team: Str) -> Plan {
-  database.read(request, state => state.plan(access.team(state, caller.id, id, team)))
+  database.read(request, state => replies.team_plan(state, caller.id, id, team))
 }
 
 fn replace_plan(

@@ -4,8 +4,9 @@ import json { Json }
 import server/http { Request, Response, SignedIn }
 import server/verbs { Verbs }
 import ../access
-import ../district { Seat, TeamName }
-import ../state { database, Membership }
+import ../district { TeamName }
+import ../replies { MyTeams, Promoters }
+import ../state { database }
 
 pub fn add_routes(edit router: http.Router<Text>) {
   router.read("GET /teams", my_teams)
@@ -16,21 +17,13 @@ pub fn add_routes(edit router: http.Router<Text>) {
 }
 
 data Cursor is http.Query { from: Text = "" }
-data MyTeams is Json { teams: List<Membership>, next: Text? }
 
 fn my_teams(caller: SignedIn<Text>, request: Request, cursor: Cursor) -> MyTeams {
-  database.read(request, state => {
-    page = state.teams_of(caller, cursor.from)
-    MyTeams { teams: page.items, next: page.next }
-  })
+  database.read(request, state => replies.my_teams(state, caller, cursor.from))
 }
 
-data Promoters is Json { promoters: List<Seat> }
-
 fn list(caller: SignedIn<Text>, request: Request, id: Str) -> Promoters {
-  database.read(request, state => {
-    Promoters { promoters: state.promoters(access.player(state, caller.id, id)) }
-  })
+  database.read(request, state => replies.promoters(state, caller.id, id))
 }
 
 fn ask_to_join(caller: SignedIn<Text>, request: Request, id: Str) -> Response {

@@ -1,10 +1,10 @@
 // The routes for a district's corners and residents.
-import json { Json }
 import server/http { Request, Response, SignedIn }
 import server/verbs { Verbs }
 import ../access
+import ../replies { Corners }
 import ../state { database }
-import ../town { Footfall, Layout, Town }
+import ../town { Layout, Town }
 
 pub fn add_routes(edit router: http.Router<Text>) {
   router.with(http.Options { max_body: 4_000_000, cpu: 1s }, group => {
@@ -24,13 +24,9 @@ fn replace_town(caller: SignedIn<Text>, request: Request, id: Str, layout: Layou
 }
 
 fn show(caller: SignedIn<Text>, request: Request, id: Str) -> Layout {
-  database.read(request, state => state.layout(access.supervisor(state, caller.id, id)))
+  database.read(request, state => replies.layout(state, caller.id, id))
 }
 
-data Corners is Json { corners: List<Footfall> }
-
 fn corners(caller: SignedIn<Text>, request: Request, id: Str) -> Corners {
-  database.read(request, state => {
-    Corners { corners: state.footfall(access.player(state, caller.id, id)) }
-  })
+  database.read(request, state => replies.corners(state, caller.id, id))
 }

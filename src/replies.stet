@@ -1,0 +1,90 @@
+// The reply to each GET, as a function of the stored data and the caller. The handlers only pass
+// their inputs on.
+import json { Json }
+import server/http { SignedIn }
+import ./access
+import ./customers { Placing, Tally }
+import ./district { District, Seat, Setup, Status }
+import ./plan { Plan }
+import ./report { Report }
+import ./state { Membership, State }
+import ./town { Footfall, Layout }
+
+pub data DistrictView is Json {
+  id: Text,
+  setup: Setup,
+  status: Status,
+  days_played: Int,
+  last_day: Int,
+  next_night: Moment?,
+}
+
+pub fn view(state: State, member: Str, id: Str) -> DistrictView {
+  by = access.player(state, member, id)
+  District { setup, status, next_night, .. } = state.district(by)
+  DistrictView {
+    id,
+    setup,
+    status,
+    days_played: state.days_played(by),
+    last_day: setup.last_day(),
+    next_night,
+  }
+}
+
+pub data Districts is Json { districts: List<DistrictView> }
+
+pub fn districts(state: State, caller: SignedIn<Text>) -> Districts {
+  Districts { districts: state.supervised_by(caller).map(id => view(state, caller.id, id)) }
+}
+
+pub data MyTeams is Json { teams: List<Membership>, next: Text? }
+
+pub fn my_teams(state: State, caller: SignedIn<Text>, cursor: Str) -> MyTeams {
+  page = state.teams_of(caller, cursor)
+  MyTeams { teams: page.items, next: page.next }
+}
+
+pub data Promoters is Json { promoters: List<Seat> }
+
+pub fn promoters(state: State, member: Str, id: Str) -> Promoters {
+  Promoters { promoters: state.promoters(access.player(state, member, id)) }
+}
+
+pub fn layout(state: State, member: Str, id: Str) -> Layout {
+  state.layout(access.supervisor(state, member, id))
+}
+
+pub data Corners is Json { corners: List<Footfall> }
+
+pub fn corners(state: State, member: Str, id: Str) -> Corners {
+  Corners { corners: state.footfall(access.player(state, member, id)) }
+}
+
+pub fn team_plan(state: State, member: Str, id: Str, team: Str) -> Plan {
+  state.plan(access.team(state, member, id, team))
+}
+
+pub data DaySummary { day: Int, sign_ups: Int, cancellations: Int, tally: Tally }
+pub data History is Json { days: List<DaySummary> }
+
+pub fn history(state: State, member: Str, id: Str, team: Str) -> History {
+  History { days: state.reports(access.team(state, member, id, team)).map(summary) }
+}
+
+fn summary(report: Report) -> DaySummary {
+  Report { day, sign_ups, cancellations, tally, .. } = report
+  DaySummary { day, sign_ups: sign_ups.size, cancellations: cancellations.size, tally }
+}
+
+pub fn day_report(state: State, member: Str, id: Str, team: Str, day: Int) -> Report {
+  state.report(access.team(state, member, id, team), day)
+}
+
+pub data Scores is Json { days_played: Int, is_final: Bool, teams: List<Placing> }
+
+pub fn scores(state: State, member: Str, id: Str) -> Scores {
+  by = access.player(state, member, id)
+  is_final = state.district(by).status is :finished
+  Scores { days_played: state.days_played(by), is_final, teams: state.ranking(by) }
+}
