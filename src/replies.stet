@@ -1,5 +1,5 @@
 // The reply to each GET, as a function of the stored data and the caller. The handlers only pass
-// their inputs on.
+// their inputs on, so put any new logic here, where privacy.stet covers it.
 import json { Json }
 import server/http { SignedIn }
 import ./access
@@ -35,7 +35,11 @@ pub fn view(state: State, member: Str, id: Str) -> DistrictView {
 pub data Districts is Json { districts: List<DistrictView> }
 
 pub fn districts(state: State, caller: SignedIn<Text>) -> Districts {
-  Districts { districts: state.supervised_by(caller).map(id => view(state, caller.id, id)) }
+  views = state.supervised_by(caller).map(id => {
+    view(state, caller.id, id) catch _ { panic("a supervisor may see their own district") }
+  })
+
+  Districts { districts: views }
 }
 
 pub data MyTeams is Json { teams: List<Membership>, next: Text? }

@@ -1,6 +1,6 @@
 // The stored data, and every way to read or change it. Rows are kept in memory, and each change is
 // synced to a log on disk before its response is sent.
-part state_days, state_rules
+part state_days, state_rules, state_secrets
 
 import error
 import server/http

@@ -77,8 +77,10 @@ pub fn State.report(self, by: Team, day: Int) -> Report {
   error.found(@reports.get((by.district, by.name, day)))
 }
 
+// This fetches each day by its key, since privacy.stet couldn't follow a walk of the table.
 pub fn State.reports(self, by: Team) -> List<Report> {
-  @reports.all().under((by.district, by.name)).values()
+  days = List.filled_by(@markets.read(by.district, row => row.days_played) else 0, i => i + 1)
+  days.map(day => @reports.get((by.district, by.name, day))).filter_map(it => it)
 }
 
 pub fn State.ranking(self, by: Player) -> List<Placing> {

@@ -1,0 +1,60 @@
+// Proves that no GET depends on what its caller may not see. Nothing calls this code.
+import error
+import server/http { SignedIn }
+import ./replies
+import ./state { State }
+
+// Every GET route that reads the stored data, with its parameters. Add a case for each new one.
+pub type Get =
+  | districts
+  | my_teams(cursor: Text)
+  | view(id: Text)
+  | promoters(id: Text)
+  | layout(id: Text)
+  | corners(id: Text)
+  | team_plan(id: Text, team: Text)
+  | history(id: Text, team: Text)
+  | day_report(id: Text, team: Text, day: Int)
+  | scores(id: Text)
+
+fn reply_to(state: State, caller: SignedIn<Text>, get: Get) -> http.Response {
+  member = caller.id
+  match get {
+    :districts => http.json_of(200, replies.districts(state, caller))
+    :my_teams(cursor) => http.json_of(200, replies.my_teams(state, caller, cursor))
+    :view(id) => http.json_of(200, replies.view(state, member, id))
+    :promoters(id) => http.json_of(200, replies.promoters(state, member, id))
+    :layout(id) => http.json_of(200, replies.layout(state, member, id))
+    :corners(id) => http.json_of(200, replies.corners(state, member, id))
+    :team_plan(id, team) => http.json_of(200, replies.team_plan(state, member, id, team))
+    :history(id, team) => http.json_of(200, replies.history(state, member, id, team))
+    :day_report(id, team, day) => {
+      http.json_of(200, replies.day_report(state, member, id, team, day))
+    }
+    :scores(id) => http.json_of(200, replies.scores(state, member, id))
+  }
+}
+
+type Outcome = replied(http.Response) | refused(error.Error)
+
+fn outcome_of(state: State, caller: SignedIn<Text>, get: Get) -> Outcome {
+  :replied(reply_to(state, caller, get) catch refusal { return :refused(refusal) })
+}
+
+// If two sets of data look alike to the caller, then every reply and refusal is the same for both.
+pub fn secrets_change_no_reply(
+  one: State,
+  other: State,
+  caller: SignedIn<Text>,
+  get: Get,
+) -> ProofOnly<Bool> fails nothing {
+  claim result
+
+  // The proof is much quicker with this step.
+  if get is :scores(id) {
+    proof one.ranks_alike(other, caller.id, id)
+  }
+
+  (first, second) = (outcome_of(one, caller, get), outcome_of(other, caller, get))
+  proof_only(if one.looks_like(other, caller.id) { identical(first, second) })
+}
