@@ -29,3 +29,33 @@ pub fn stand(
   (from, to) = (ClockTime { minutes: opens }, ClockTime { minutes: closes })
   Stand { team, stall: Stall { corner, opens: from, closes: to, offer, talk_minutes } }
 }
+
+// Each hour, twins with different needs pass the Park and the Pier. Then a shopper passes the
+// Station, and both of those. Each is a friend of the one who came an hour before.
+pub fn mirrored_town(hours: Int) -> Layout {
+  var people = List<Resident>()
+  for hour in 0..hours {
+    at = 60 * hour
+    errands = [("Station", at + 1), ("Park", at + 30), ("Pier", at + 31)]
+    people.push(walker([("Park", at)]))
+    people.push(Resident { ..walker([("Pier", at)]), need: :data })
+    people.push(Resident { ..walker(errands), need: :family })
+  }
+
+  residents = List.filled_by(people.size, i => Resident { ..people[i], name: "{i}" })
+  friendships = List.filled_by(people.size - 3, i => (residents[i].name, residents[i + 3].name))
+  Layout { corners: ["Station", "Park", "Pier", "Alley"], residents, friendships }
+}
+
+// In that town, blue signs up the shoppers, and red may win them over.
+pub const blue_plan: List<Stand> = [stand("blue", "Station", 0, 720, 5, :free_gift)]
+
+// A rival can rightly tell a team's score, and whom they've lost to it. So red's two plans differ
+// in every way, but do just as well: they meet the same shoppers and opposite twins in the same
+// order, and so get the same rolls of the dice.
+pub const red_plan: List<Stand> = [stand("red", "Park", 0, 720, 20, :cheap_calls)]
+
+pub const mirrored_plan: List<Stand> = [
+  stand("red", "Alley", 30, 60, 1, :free_gift),
+  stand("red", "Pier", 0, 750, 25, :big_data),
+]

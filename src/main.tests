@@ -9,6 +9,9 @@ import server/scenarios {
 }
 import server/two_worlds
 import ./clock_time { ClockTime }
+import ./fixtures
+import ./plan
+import ./street { Stand }
 import ./town
 
 fn with_server(scenario: fn()) { scenarios.run(main, scenario) }
@@ -387,6 +390,35 @@ test "a rival can't tell that a team has made a plan" with scenarios {
   })
 }
 
+fn plan_of(stands: [Stand]) -> Text {
+  json.encode(plan.Plan { stalls: stands.map(it => it.stall) })
+}
+
+// The town is small, since each pair of the scene's words is tried in each route. report.tests
+// plays a larger one.
+test "after a whole game, a rival can't tell which of two plans a team played" with scenarios {
+  set_time_limit(10m)
+  two_worlds.run(with_server, worlds => {
+    sue = sign_up("sue")
+    setup = `{"name":"Old Market","teams":["red","blue"],"selling_days":2,"stall_hours":20}`
+    path = "/districts/{sue.post("/districts", setup).text_at("id")}"
+    expect sue.put("{path}/town", json.encode(fixtures.mirrored_town(1))).status() == 204
+    _ = sue.post("{path}/start", "")
+    (ann, bo) = (recruit(sue, path, "ann", "red"), recruit(sue, path, "bo", "blue"))
+    expect bo.put("{path}/teams/blue/plan", plan_of(fixtures.blue_plan)).status() == 200
+    _ = worlds.secretly_either(
+      owner: ann,
+      outsiders: [bo],
+      () => ann.put("{path}/teams/red/plan", plan_of(fixtures.red_plan)),
+      () => ann.put("{path}/teams/red/plan", plan_of(fixtures.mirrored_plan)),
+    )
+
+    for n in 1..=5 { expect sue.post("{path}/days/{n}", "").status() == 200 }
+    expect bo.get("{path}/teams/blue/days/2").int_at("tally.ever_signed_up") > 0
+    expect bo.get("{path}/scores").text_at("teams.0.team") == "red"
+  })
+}
+
 test "a promoter can't tell what the residents are like, or who their friends are" with scenarios {
   set_time_limit(5m)
   two_worlds.run(with_server, worlds => {
@@ -408,6 +440,10 @@ test "a promoter can't tell what the residents are like, or who their friends ar
     _ = sue.post("{path}/start", "")
     _ = ann.put("{path}/teams/red/plan", station_plan)
     _ = ann.post("{path}/days/1", "")
+
+    // She would rightly learn about anyone who passed her stall.
+    _ = ann.put("{path}/teams/red/plan", station_plan.replace("Station", "Lee Park"))
+    expect sue.post("{path}/days/1", "").status() == 200
   })
 }
 

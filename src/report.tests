@@ -1,5 +1,5 @@
 import random
-import ./fixtures { stand, town_of, walker }
+import ./fixtures { blue_plan, mirrored_plan, mirrored_town, red_plan, stand, town_of, walker }
 import ./street { Talk }
 import ./town { Resident }
 import ./word_of_mouth { Remark }
@@ -197,4 +197,29 @@ test "the audited games have rejoining, switching, waiting and word of mouth in 
   reasons = reports.flat_map(report => report.cancellations.map(gone => gone.reason))
   expect Reason.all.all(reason => reasons.has(reason))
   expect reports.any(it => it.recommendations > 0) and reports.any(it => it.warnings > 0)
+}
+
+// Returns red's and blue's reports of a game with ten selling days.
+fn mirrored_game(red: [Stand], seed: Int) -> (List<Report>, List<Report>) {
+  place = Town(mirrored_town(12))
+  var market = Market(place, seed)
+  days = List.filled_by(13, day => {
+    play(edit market, place, if day < 10 { blue_plan + red } else { [] }).0
+  })
+
+  (days.map(reports => reports[0]), days.map(reports => reports[1]))
+}
+
+test "a team's reports don't tell which of two plans a rival did as well with" (seed: Int) {
+  ((red, blue), (other_red, other_blue)) =
+    (mirrored_game(red_plan, seed), mirrored_game(mirrored_plan, seed))
+  expect red.map(it => it.tally.score) == other_red.map(it => it.tally.score)
+  expect blue == other_blue
+}
+
+test "in those games, the rival wins different residents, and takes customers away" {
+  ((red, blue), (other_red, _)) = (mirrored_game(red_plan, 1), mirrored_game(mirrored_plan, 1))
+  expect red[0].sign_ups.map(it => it.resident) != other_red[0].sign_ups.map(it => it.resident)
+  expect red[12].tally.score > 0 and red.any(it => it.recommendations > 0)
+  expect blue.any(report => report.cancellations.any(gone => gone.reason is :switched))
 }
