@@ -23,7 +23,11 @@ pub fn Market.new(town: Town, seed: Int) -> Market {
   Market { seed, records: List.filled(count, Record()), opinions: Opinions(count) }
 }
 
-pub fn Market.tally(self, team: Str) -> Tally { customers.tally(@records, team, @days_played) }
+pub fn Market.tally(self, team: Str) -> Tally {
+  claim result.score == @records.count(record => record.has_stayed_with(team, @days_played))
+
+  customers.tally(@records, team, @days_played)
+}
 
 // The contract is with the stand's team, for what it offers, after a talk as long as it gives.
 spec fn was_sold_at(contract: Contract, stand: Stand, resident: Resident) -> Bool {

@@ -84,6 +84,13 @@ pub fn State.reports(self, by: Team) -> List<Report> {
 }
 
 pub fn State.ranking(self, by: Player) -> List<Placing> {
+  claim if @districts.row(by.district) is some(row) {
+    is_permutation(result.map(placing => placing.team), row.setup.teams)
+      and if row.status is not :setting_up and @markets.row(by.district) is some(saved) {
+        every placing in result { placing.score == saved.tally(placing.team).score }
+      }
+  }
+
   row = @district_of(by.district)
   if row.status is :setting_up { return customers.ranking([], row.setup.teams, 0) }
   latest = @market_of(by.district)

@@ -205,10 +205,9 @@ spec fn State.has_results(
   stands: [Stand],
 ) -> Bool {
   if earlier.after_day(place, stands) returns (later, day) {
+    played = Played { town: place, stands, before: earlier, after: later, day }
     identical(@markets.row(id), some(later)) and every team in setup.teams {
-      if Played { town: place, stands, before: earlier, after: later, day }.report_for(
-        team
-      ) returns report {
+      if played.report_for(team) returns report {
         @reports.row((id, team, later.days_played)) == report
       }
     }
