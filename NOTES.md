@@ -20,7 +20,8 @@
 5. A team is scored only on customers who have stayed with it.
 6. Each day is played once, and its results never change, even if the server crashes.
 7. A team can't see or change a rival's plan or reports, or see the residents' routes and
-   friendships.
+   friendships. It may work out what README.md lists under "What a team can work out".
+8. A day is played in the district's own town, with just the stalls that its teams have planned.
 
 ## Other rules
 - A promoter joins by asking, and sees nothing of the district until the supervisor gives them a

@@ -80,26 +80,92 @@ A resident has a `route` of up to 12 stops and a `need`: `calls`, `data` or `fam
 - **Score.** A customer counts from three days after they signed, for as long as they remain. The
   game ends with three days without stalls, so every customer has had time to stay or go.
 
+## What a team can work out
+
+A team is never shown a rival's plan or reports, or the town. But it can rightly learn some things:
+
+- **From the scores.** Everyone sees each team's score after each day, and who is on which team. A
+  score that rises shows that its team sold three days earlier, and one that falls that it has lost
+  customers.
+- **From losing a customer.** `switched` says that this resident signed with a rival that day, so a
+  rival had a stall somewhere on their route. It doesn't name the team, though with two teams, or
+  from later scores, that may be plain.
+- **From its own stalls.** Fewer stop where a rival shares the corner, has already talked to them
+  that day or has made them customers. All teams also share one roll of the dice after another, so
+  any rival's plan can change a team's luck.
+- **About residents.** Every player sees how many pass each corner in each hour. A report counts who
+  passed a stall and what those who talked needed, which in a narrow window can single someone out.
+  A sign-up gives a name and one stop of their route, and a cancellation may say whether the offer
+  suited them. `was_recommended` and the counts of remarks hint at who has friends among the team's
+  customers.
+- **From people.** A promoter who is moved to another team knows both plans, and the supervisor sees
+  the town and every plan and report.
+
 ## What's proved and what's tested
 
-Proved, for every town, set of stalls and roll of the dice:
+The proofs are about calls that return: they don't rule out a panic, and they trust the library that
+stores the rows and signs people in.
+
+**Proved of a day,** for every town, set of stalls and roll of the dice:
 - A resident gets a contract only with a team whose stall they passed that day while it was open,
   after a talk that fit their patience and ended by closing time. No stall's talks overlap.
+- The contract has that stall's offer and length of talk, and suits them just when the offer is what
+  they need. Nobody signs again with the team that they're already with.
 - No resident is the customer of two teams.
-- A team's score is the number of residents who are with it now and signed at least three days ago,
-  and each score on the scoreboard is that number. Each of its counts has a resident at most once, so
-  rejoining never adds a second customer.
-- A plan passes its check just when its corners exist and it fits the team's hours.
-- Permission to see or change a team's affairs is given only to a promoter on that team or to the
-  supervisor, and permission to run a district only to its supervisor. Looking up who those are, and
-  that each route asks on behalf of its real caller, are only tested.
+- A team's score is the number of residents who are with it now and signed at least three days ago.
+  Each of its counts has a resident at most once, so rejoining never adds a second customer.
+- The scoreboard has each team once, with that score, from highest to lowest. A team's rank is one
+  more than the number of teams that scored more.
+- A report has just its own team's stalls, and names just the residents who signed at them that day.
+  It says rightly who is returning, and marks as recommended just those who thought well of the team
+  that morning. Its cancellations name only customers that the team lost, and are as many.
 
-Checked on every change to the data: a game moves on one day at a time, a saved report never changes,
-only the supervisor plays a day early or gives someone a team, and only a team or the supervisor
-changes its plan. A promoter's seat is stored by district and member, so they can't have two.
+These would all hold of a day on which nobody stopped. That people do stop, sign up, leave and talk
+is only tested.
 
-Only tested: that the stalls which are played are the ones in the teams' plans; that people do stop
-and sign up, at the odds above; that reports list the right sign-ups and cancellations, by an audit
-of random games; the order of the scoreboard; that no reply gives away a plan or the town; and that
-each night comes once, through crashes, races and outages. The largest game is played on the built
-server, where a day takes about 30 ms.
+**Proved of the saved data,** for every route and for the nightly job:
+- Each saved day is the one that comes of playing the district's own market in its own town, with
+  exactly the stalls in its teams' plans, or with none after the selling days. Each team's report of
+  it is saved in the same change. So all of the above holds of what's saved.
+- A team signs up only residents who pass a stall in its saved plan.
+- A game starts with no customers and moves on one day at a time. Its status follows its days, and
+  its town and its reports never change until the district is deleted. Nor does a setup.
+- A plan is saved only for one of the district's teams, while there's a selling day left, and only
+  if its corners exist and it fits the team's hours.
+- Only the supervisor deletes a district, sets its town, gives someone a team or plays a day before
+  its night. (The nightly job checks on every call that the night has come.) Only a team or the
+  supervisor changes its plan.
+
+All but the first of those are also checked on every change. They say nothing of rows that were
+saved before the rule was added, or of whether a route saves what it was sent. It's also proved that
+a plan passes its own check whenever its corners exist and it fits the hours.
+
+**Proved of who sees what:**
+- Permission to see or change a team's affairs is given just to the promoters on that team and to
+  the supervisor, and permission to run a district just to its supervisor. That looking them up
+  misses nobody, and that each route asks on behalf of its real caller, are only tested.
+- No reply to a GET, and no refusal of one, depends on a rival's plan or reports, on anything about
+  the town but its counts of passersby, or on anything about the market but the day and the scores.
+  The supervisor may see the plans, reports and town, but no more of the market.
+
+That proof is in src/privacy.stet. It covers the routes in its type `Get`, and trusts each handler
+to pass on its real caller. It takes `Town.footfall` as the meaning of "counts of passersby", and it
+doesn't treat districts' setups or their lists of promoters as secret. It says nothing of timing, of
+the replies to writes, or of what a played day puts into a team's own report.
+
+**Checked on every change, and not proved:** the limits of 20 districts and 200 promoters. A
+promoter's seat is stored by district and member, so they can't have two.
+
+**Only tested:**
+- That a played day gives each of the odds the right inputs, by counting how often people stop, sign
+  up, leave and talk in large crowds.
+- The rest of a report, by an audit of random games: its crowds, needs and times, that it lists
+  nobody twice, why each customer left, and that opinions follow from what friends said.
+- That a team's own reports, and the replies to its writes, don't give away a rival's plan or the
+  town. Whole games are played with two plans that do equally well, and have to look the same to the
+  rival.
+- That the counts of passersby are right, and that a district is hidden from those outside it.
+- That valid requests are accepted, and that each night comes once, through crashes, races and
+  outages.
+
+The largest game is played on the built server, where a day takes about 30 ms.
