@@ -123,7 +123,8 @@ stores the rows and signs people in.
 These would all hold of a day on which nobody stopped. That people do stop, sign up, leave and talk
 is only tested.
 
-**Proved of the saved data,** for every route and for the nightly job:
+**Proved of the saved data,** for every route and for the nightly job. A district's "market" is
+where its game stands: each resident's contract and opinions, and the seed of the dice.
 - Each saved day is the one that comes of playing the district's own market in its own town, with
   exactly the stalls in its teams' plans, or with none after the selling days. Each team's report of
   it is saved in the same change. So all of the above holds of what's saved.
