@@ -124,6 +124,23 @@ test "the supervisor seats and removes promoters, who may only ask and leave" wi
   })
 }
 
+test "a promoter can be seated, be removed and leave, whatever their name" with scenarios {
+  with_server(() => {
+    sue = sign_up("sue")
+    path = add_district(sue)
+    for typed in ["Ann Lee", "Zoë", "50%?", "...", "ann@example.com", "bo@work"] {
+      name = typed.percent_encode()
+      promoter = recruit(sue, path, name, "red")
+      expect promoter.get("{path}/promoters").text_at("promoters.0.promoter") == typed
+      expect sue.delete("{path}/promoters/{name}").status() == 204
+
+      expect promoter.post("{path}/promoters", "").status() == 204
+      expect promoter.delete("{path}/promoters/{name}").status() == 204
+      expect sue.get("{path}/promoters").int_at("promoters.size") == 0
+    }
+  })
+}
+
 // The residents pass the station, one every ten minutes from 08:00. Each is a friend of the last.
 fn commuters(family_name: Str, count: Int = 40) -> Text {
   residents = List.filled_by(count, i => {
