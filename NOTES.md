@@ -26,6 +26,8 @@
 ## Other rules
 - A promoter joins by asking, and sees nothing of the district until the supervisor gives them a
   team. Someone who has been removed may ask again. A supervisor can't join their own district.
+- An account's name may be an email address. Nothing confirms it, or any other name, so a supervisor
+  should ask a promoter what theirs is before giving it a team.
 - Promoters may join, leave or be moved at any time. Customers, plans and reports stay with the team.
 - Someone outside a district gets 404 for it. A promoter who tries what they may not gets 403.
 - A district's setup can't be changed. Its town can be replaced until the game starts.

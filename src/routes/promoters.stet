@@ -2,6 +2,7 @@
 import error
 import json { Json }
 import server/http { Request, Response, SignedIn }
+import server/saved_state { Tx }
 import server/verbs { Verbs }
 import ../access
 import ../district { TeamName }
@@ -33,20 +34,22 @@ fn ask_to_join(caller: SignedIn<Text>, request: Request, id: Str) -> Response {
   })
 }
 
+// `by_name` would miss anyone whose name is an email address, since this server confirms none.
+fn member_named(tx: Tx, name: Str) -> Text? { tx.members.any_by_name(name)?.id }
+
 data NewSeat is Json { team: TeamName }
 
 fn seat(caller: SignedIn<Text>, request: Request, id: Str, name: Str, new: NewSeat) -> Response {
   database.write(request, caller, (state, tx) => {
     by = access.supervisor(state, tx.user_id, id)
-    member = error.found(tx.members.by_name(name))
-    http.json_of(200, state.seat(by, member.id, new.team))
+    http.json_of(200, state.seat(by, error.found(member_named(tx, name)), new.team))
   })
 }
 
 fn unseat(caller: SignedIn<Text>, request: Request, id: Str, name: Str) -> Response {
   database.write(request, caller, (state, tx) => {
-    member = error.found(tx.members.by_name(name))
-    state.unseat(access.dismissal(state, tx.user_id, id, member.id))
+    member = error.found(member_named(tx, name))
+    state.unseat(access.dismissal(state, tx.user_id, id, member))
     http.empty(204)
   })
 }
