@@ -115,6 +115,7 @@ test "the supervisor seats and removes promoters, who may only ask and leave" wi
     expect ann.get(path).status() == 200
     expect seat(ann, path, "ann", "blue").status() == 403
     expect ann.delete("{path}/promoters/bo").status() == 403
+    expect ann.delete("{path}/promoters/nobody").status() == 403
     expect ann.delete(path).status() == 403
 
     expect ann.delete("{path}/promoters/ann").status() == 204
