@@ -408,6 +408,19 @@ test "a rival can't tell that a team has made a plan" with scenarios {
   })
 }
 
+test "a promoter can't tell who else has an account, or plays in another district" with scenarios {
+  set_time_limit(5m)
+  two_worlds.run(with_server, worlds => {
+    sue = sign_up("sue")
+    (path, other) = (add_district(sue), add_district(sue))
+    ann = recruit(sue, path, "ann", "red")
+    _ = worlds.secretly(owner: sue, outsiders: [ann], () => {
+      _ = sign_up("cy").post("{other}/promoters", "")
+      seat(sue, other, "cy", "red")
+    })
+  })
+}
+
 fn plan_of(stands: [Stand]) -> Text {
   json.encode(plan.Plan { stalls: stands.map(it => it.stall) })
 }
