@@ -56,11 +56,13 @@ pub fn team(state: State, member: Str, district: Str, name: Str) -> Team {
 // The caller may take this promoter off their team.
 pub check Dismissal { pub readonly district: Text, pub readonly promoter: Text }
 
-// A promoter may leave, but only the supervisor removes someone else.
-pub fn dismissal(state: State, member: Str, district: Str, promoter: Str) -> Dismissal {
-  claim succeeds == (member == promoter or state.is_supervisor(member, district))
+// A promoter may leave, but only the supervisor removes someone else. `promoter` is none if no
+// account has the name that was given, and the refusal mustn't give that away.
+pub fn dismissal(state: State, member: Str, district: Str, promoter: Text?) -> Dismissal {
+  claim succeeds
+    == (promoter == member or (promoter is not none and state.is_supervisor(member, district)))
   claim if succeeds { result.district == district and result.promoter == promoter }
 
-  if member != promoter { _ = supervisor(state, member, district) }
-  Dismissal { district, promoter }
+  if promoter != member { _ = supervisor(state, member, district) }
+  Dismissal { district, promoter: error.found(promoter) }
 }

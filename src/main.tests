@@ -410,7 +410,9 @@ test "a rival can't tell that a team has made a plan" with scenarios {
 
 test "a promoter can't tell who else has an account, or plays in another district" with scenarios {
   set_time_limit(5m)
-  two_worlds.run(with_server, worlds => {
+
+  // Signing up has to say that a name is taken.
+  two_worlds.run(with_server, except: ["POST /join"], worlds => {
     sue = sign_up("sue")
     (path, other) = (add_district(sue), add_district(sue))
     ann = recruit(sue, path, "ann", "red")

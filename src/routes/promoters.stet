@@ -48,8 +48,7 @@ fn seat(caller: SignedIn<Text>, request: Request, id: Str, name: Str, new: NewSe
 
 fn unseat(caller: SignedIn<Text>, request: Request, id: Str, name: Str) -> Response {
   database.write(request, caller, (state, tx) => {
-    member = error.found(member_named(tx, name))
-    state.unseat(access.dismissal(state, tx.user_id, id, member))
+    state.unseat(access.dismissal(state, tx.user_id, id, member_named(tx, name)))
     http.empty(204)
   })
 }
