@@ -55,6 +55,12 @@ fn largest_town() -> Town {
   Town { corners: List.filled_by(100, i => longest_name(i)), residents, friendships }
 }
 
+// The same town with Cyrillic names of as many bytes, as Python's `json.dumps` writes it with an
+// indent of 4. No other alphabet grows more than this threefold when it's escaped.
+fn bulkiest_json(town: Town) -> Text {
+  json.pretty(json.encode(town), "    ").replace("xx", `\u044f`)
+}
+
 fn largest_plan() -> Plan {
   offers: List<Text> = ["cheap_calls", "big_data", "family_plan", "free_gift"]
   stalls = offers.map(offer => {
@@ -84,10 +90,9 @@ fn main() {
   setup = Setup { name: longest_name(0), teams, selling_days: 60, stall_hours: 96 }
   id = api.post_json<District>("/districts", json.encode(setup)).id
   town = largest_town()
-  _ = api.request("/districts/{id}/town", web.Request {
-    method: "PUT",
-    body: :json(json.encode(town)),
-  })
+  for body in [bulkiest_json(town), json.encode(town)] {
+    _ = api.request("/districts/{id}/town", web.Request { method: "PUT", body: :json(body) })
+  }
 
   if api.get_json<Town>("/districts/{id}/town") != town { panic("the town has changed") }
   _ = api.get("/districts/{id}/corners")
