@@ -48,7 +48,7 @@ need. There are also `POST /logout`, `DELETE /me` and `GET /healthz`. An error i
 | `GET /districts`, `GET /teams` | anyone | The districts that you supervise, and those that you've joined. Pass the second's `next` as `?from=` for more |
 | `GET …` | players | The setup, `status`, `days_played`, `last_day` and `next_night` |
 | `DELETE …` | supervisor | Deletes the district and all its results |
-| `PUT`, `GET …/town` | supervisor | `corners` (up to 100), `residents` (1,000) and `friendships` (5,000), as in sample/old-market.json |
+| `PUT`, `GET …/town` | supervisor | `corners` (up to 100), `residents` (1,000) and `friendships` (5,000), in up to 7 MB, as in sample/old-market.json |
 | `POST …/promoters` | anyone | Asks to join |
 | `GET …/promoters` | players | Who has asked, and their teams |
 | `PUT …/promoters/:name` | supervisor | Puts them on one `team` |

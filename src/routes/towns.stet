@@ -7,7 +7,8 @@ import ../state { database }
 import ../town { Layout, Town }
 
 pub fn add_routes(edit router: http.Router<Text>) {
-  router.with(http.Options { max_body: 4_000_000, cpu: 1s }, group => {
+  // The largest town takes about 6 MB, when it's indented and its letters are escaped.
+  router.with(http.Options { max_body: 7_000_000, cpu: 1s }, group => {
     group.write("PUT /districts/:id/town", replace_town)
   })
 
