@@ -22,6 +22,7 @@
 7. A team can't see or change a rival's plan or reports, or see the residents' routes and
    friendships. It may work out what README.md lists under "What a team can work out".
 8. A day is played in the district's own town, with just the stalls that its teams have planned.
+9. No promoter can bring a night forward or put it off.
 
 ## Other rules
 - A promoter joins by asking, and sees nothing of the district until the supervisor gives them a

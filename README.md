@@ -131,6 +131,7 @@ where its game stands: each resident's contract and opinions, and the seed of th
 - A team signs up only residents who pass a stall in its saved plan.
 - A game starts with no customers and moves on one day at a time. Its status follows its days, and
   its town and its reports never change until the district is deleted. Nor does a setup.
+- The next night is set only as the game starts or a day is played, and is then 1 to 25 hours away.
 - A plan is saved only for one of the district's teams, while there's a selling day left, and only
   if its corners exist and it fits the team's hours.
 - Only the supervisor deletes a district, sets its town, gives someone a team or plays a day before

@@ -82,6 +82,8 @@ fn town_with(corner: district.Name) -> Town {
   Town(Layout { corners: [corner], residents: [ada] }) catch _ { panic("the layout is valid") }
 }
 
+const first_night = Moment.epoch() + 2h
+
 fn started() -> State {
   var state = in_setup()
   state.towns.put("d", town_with("Park"))
@@ -101,9 +103,11 @@ test "only the supervisor changes the town, and only before the game" {
   expect not in_setup().allows("ann", state => state.towns.put("d", town_with("Pier")))
 }
 
-fn play(edit state: State) {
-  state.play_next_day("d", Moment.epoch()) catch _ { panic("the game has a town") }
+fn play_at(edit state: State, now: Moment) {
+  state.play_next_day("d", now) catch _ { panic("the game has a town") }
 }
+
+fn play(edit state: State) { play_at(edit state, Moment.epoch()) }
 
 fn after_days(count: Int) -> State {
   var state = started()
@@ -124,7 +128,7 @@ test "a game moves on one day at a time, and never back" {
 }
 
 fn set_status(edit state: State, status: Status) {
-  next_night = if status is :playing { some(Moment.epoch()) } else { none }
+  next_night = if status is :playing { some(first_night) } else { none }
   state.districts.put("d", District { ..state.district_of("d"), status, next_night })
 }
 
@@ -227,9 +231,31 @@ test "a team signs up only those who pass one of its planned stalls" {
 }
 
 test "only the supervisor plays a day before its night" {
-  night = Moment.epoch() + 2h
-  expect started().allows("", play, now: night)
-  expect not started().allows(each("", "ann"), play, now: night - 1s)
+  rule = "only the supervisor plays a day before its night"
+  expect started().allows("", state => play_at(edit state, first_night), now: first_night)
+  early = first_night - 1s
+  expect started().rule_against(each("", "ann"), state => play_at(edit state, early), now: early)
+    == rule
+}
+
+fn set_night(edit state: State, night: Moment) {
+  state.districts.put("d", District { ..state.district_of("d"), next_night: night })
+}
+
+test "the next night is set only as a game moves on, and is 1 to 25 hours away" {
+  rule = "the next night is set only as a game moves on, and is 1 to 25 hours away"
+  for night in [first_night - 1h, first_night + 1h] {
+    expect started().rule_against("ann", state => set_night(edit state, night)) == rule
+  }
+
+  for (away, is_allowed) in [(59m, false), (1h, true), (25h, true), (25h + 1m, false)] {
+    broken = started().rule_against("sue", state => {
+      play(edit state)
+      set_night(edit state, Moment.epoch() + away)
+    })
+
+    expect broken == if is_allowed { none } else { some(rule) }
+  }
 }
 
 test "a report is saved as its day is played, and never changes" {

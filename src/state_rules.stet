@@ -98,6 +98,23 @@ pub State is saved_state.Stored {
     kept_in_step = tx.keeps_rule("a district's status follows the days that it has played", in_step)
     proved require kept_in_step
 
+    fair_nights = districts.all_changes(before.districts, (id, was, now) => {
+      was?.next_night == now?.next_night
+        or now is none
+        or before.markets.read(id, row => row.days_played)
+          != markets.read(id, row => row.days_played)
+    })
+      and markets.all_changes(before.markets, (id, _, _) => {
+        night = districts.get(id)?.next_night else return true
+        1h <= night - tx.now <= 25h
+      })
+
+    kept_fair_nights = tx.keeps_rule(
+      "the next night is set only as a game moves on, and is 1 to 25 hours away",
+      fair_nights,
+    )
+    proved require kept_fair_nights
+
     fair_plans = plans.all_changes(before.plans, ((id, team), _, now) => match now {
       some(plan) => before.may_plan(id, team, plan)
       none => not districts.has(id)
