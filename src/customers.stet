@@ -20,7 +20,11 @@ pub type Record { pub readonly contract: Contract? = none, pub readonly joined: 
 
 pub Record is store.Row
 
-pub fn Record.new() -> Record { Record {} }
+pub fn Record.new() -> Record {
+  claim every team: Text { not result.is_with(team) and not result.has_joined(team) }
+
+  Record {}
+}
 
 pub fn Record.is_with(self, team: Str) -> Bool {
   @contract is some(contract) and contract.team == team

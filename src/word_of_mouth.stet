@@ -40,12 +40,26 @@ pub type Opinions { by_resident: List<Map<Text, Opinion>> }
 pub Opinions is store.Row
 
 pub fn Opinions.new(residents: Size) -> Opinions {
+  claim every who in 0..residents { every team: Text { result.held(who, team) == 0 } }
+
   Opinions { by_resident: List.filled(residents, Map<Text, Opinion>()) }
 }
 
 pub fn Opinions.held(self, who: Size, team: Str) -> Opinion { @by_resident[who].get(team) else 0 }
 
 pub fn Opinions.hear(edit self, remark: Remark) {
+  // It moves the listener's opinion of that team one step the way it points, and no other.
+  claim every who in 0..@by_resident.size {
+    every team: Text {
+      was = (old self).held(who, team)
+      @held(who, team) == match (who == remark.listener and team == remark.team, remark.tone) {
+        (false, _) => was
+        (true, :recommends) => min(was + 1, 3)
+        (true, :warns) => max(was - 1, -3)
+      }
+    }
+  }
+
   step = match remark.tone {
     :recommends => 1
     :warns => -1
