@@ -118,7 +118,7 @@ stores the rows and signs people in.
   more than the number of teams that scored more.
 - A report has just its own team's stalls, and names just the residents who signed at them that day.
   It says rightly who is returning, and marks as recommended just those who thought well of the team
-  that morning. Its cancellations name only customers that the team lost, and are as many.
+  that morning. Its cancellations name just the customers that the team lost, and are as many.
 
 These would all hold of a day on which nobody stopped. That people do stop, sign up, leave and talk
 is only tested.

@@ -81,10 +81,16 @@ pub fn Played.report_for(self, team: Str) -> Report {
     }
   }
 
-  // Its cancellations are the team's own, and there are as many as it lost customers.
+  // Its cancellations are the team's own, and there's one for each customer that it lost.
   claim every gone in result.cancellations {
     any who in 0..@town.residents.size {
       gone.resident == @town.residents[who].name and @has_left(who, team)
+    }
+  }
+
+  claim every who in 0..@town.residents.size {
+    if @has_left(who, team) {
+      any gone in result.cancellations { gone.resident == @town.residents[who].name }
     }
   }
 

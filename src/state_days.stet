@@ -91,6 +91,12 @@ pub fn State.ranking(self, by: Player) -> List<Placing> {
       }
   }
 
+  claim every placing in result {
+    placing.rank == 1 + result.count(other => other.score > placing.score)
+  }
+
+  claim every i in 1..result.size { result[i - 1].score >= result[i].score }
+
   row = @district_of(by.district)
   if row.status is :setting_up { return customers.ranking([], row.setup.teams, 0) }
   latest = @market_of(by.district)
