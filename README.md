@@ -150,10 +150,10 @@ a plan passes its own check whenever its corners exist and it fits the hours.
   the town but its counts of passersby, or on anything about the market but the day and the scores.
   The supervisor may see the plans, reports and town, but no more of the market.
 
-That proof is in src/privacy.stet. It covers the routes in its type `Get`, and trusts each handler
-to pass on its real caller. It takes `Town.footfall` as the meaning of "counts of passersby", and it
-doesn't treat districts' setups or their lists of promoters as secret. It says nothing of timing, of
-the replies to writes, or of what a played day puts into a team's own report.
+That proof is in src/privacy.stet, the only module through which a GET can read a district's data.
+It takes `Town.footfall` as the meaning of "counts of passersby", and it doesn't treat districts'
+setups or their lists of promoters as secret. It says nothing of timing, of the replies to writes,
+or of what a played day puts into a team's own report.
 
 **Checked on every change, and not proved:** the limits of 20 districts and 200 promoters. A
 promoter's seat is stored by district and member, so they can't have two.

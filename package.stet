@@ -9,3 +9,6 @@ limits src/main.stet
 
   // A change that skipped the proof would be free to break the rules in state_rules.stet.
   nobody may use saved_state.Tx.skip_proof
+
+  // A GET that read the store for itself would be outside the proof in privacy.stet.
+  only src/privacy may use saved_state.Database.read, saved_state.Database.state

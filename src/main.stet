@@ -9,7 +9,6 @@ import server/config
 import server/http
 import server/members
 import server/saved_state
-import ./privacy
 import ./routes/accounts
 import ./routes/districts
 import ./routes/promoters

@@ -1,10 +1,11 @@
-// Proves that no GET depends on what its caller may not see. Nothing calls this code.
+// Answers every GET, and proves that none depends on what its caller may not see. package.stet lets
+// no other module read the store outside a change.
 import error
 import server/http { SignedIn }
 import ./replies
-import ./state { State }
+import ./state { database, State }
 
-// Every GET route that reads the stored data, with its parameters. Add a case for each new one.
+// Every GET route that reads the stored data, with its parameters.
 pub type Get =
   | districts
   | my_teams(cursor: Text)
@@ -16,6 +17,10 @@ pub type Get =
   | history(id: Text, team: Text)
   | day_report(id: Text, team: Text, day: Int)
   | scores(id: Text)
+
+pub fn reply(caller: SignedIn<Text>, request: http.Request, get: Get) -> http.Response {
+  database.read(request, state => reply_to(state, caller, get))
+}
 
 fn reply_to(state: State, caller: SignedIn<Text>, get: Get) -> http.Response {
   member = caller.id

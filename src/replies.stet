@@ -1,5 +1,4 @@
-// The reply to each GET, as a function of the stored data and the caller. The handlers only pass
-// their inputs on, so put any new logic here, where privacy.stet covers it.
+// The reply to each GET, as a function of the stored data and the caller.
 import json { Json }
 import server/http { SignedIn }
 import ./access

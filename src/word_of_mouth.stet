@@ -40,7 +40,9 @@ pub type Opinions { by_resident: List<Map<Text, Opinion>> }
 pub Opinions is store.Row
 
 pub fn Opinions.new(residents: Size) -> Opinions {
-  claim every who in 0..residents { every team: Text { result.held(who, team) == 0 } }
+  claim every who in 0..residents {
+    every team: Text { result.held(who, team) == 0 }
+  }
 
   Opinions { by_resident: List.filled(residents, Map<Text, Opinion>()) }
 }

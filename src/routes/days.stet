@@ -2,8 +2,8 @@
 import server/http { Request, Response, SignedIn }
 import server/verbs { Verbs }
 import ../access
-import ../replies { History, Scores }
-import ../report { Report }
+import ../privacy
+import ../replies
 import ../state { database, play_nights }
 
 pub fn add_routes(edit router: http.Router<Text>) {
@@ -21,14 +21,14 @@ fn play(caller: SignedIn<Text>, request: Request, id: Str, day: Int) -> Response
   })
 }
 
-fn history(caller: SignedIn<Text>, request: Request, id: Str, team: Str) -> History {
-  database.read(request, state => replies.history(state, caller.id, id, team))
+fn history(caller: SignedIn<Text>, request: Request, id: Str, team: Str) -> Response {
+  privacy.reply(caller, request, :history(id, team))
 }
 
-fn show(caller: SignedIn<Text>, request: Request, id: Str, team: Str, day: Int) -> Report {
-  database.read(request, state => replies.day_report(state, caller.id, id, team, day))
+fn show(caller: SignedIn<Text>, request: Request, id: Str, team: Str, day: Int) -> Response {
+  privacy.reply(caller, request, :day_report(id, team, day))
 }
 
-fn scores(caller: SignedIn<Text>, request: Request, id: Str) -> Scores {
-  database.read(request, state => replies.scores(state, caller.id, id))
+fn scores(caller: SignedIn<Text>, request: Request, id: Str) -> Response {
+  privacy.reply(caller, request, :scores(id))
 }

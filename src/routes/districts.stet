@@ -3,7 +3,8 @@ import server/http { Created, Reply, Request, Response, SignedIn }
 import server/verbs { Verbs }
 import ../access
 import ../district { Setup }
-import ../replies { Districts, DistrictView }
+import ../privacy
+import ../replies
 import ../state { database }
 
 pub fn add_routes(edit router: http.Router<Text>) {
@@ -21,12 +22,12 @@ fn create(caller: SignedIn<Text>, request: Request, setup: Setup) -> Response {
   })
 }
 
-fn list(caller: SignedIn<Text>, request: Request) -> Districts {
-  database.read(request, state => replies.districts(state, caller))
+fn list(caller: SignedIn<Text>, request: Request) -> Response {
+  privacy.reply(caller, request, :districts)
 }
 
-fn show(caller: SignedIn<Text>, request: Request, id: Str) -> DistrictView {
-  database.read(request, state => replies.view(state, caller.id, id))
+fn show(caller: SignedIn<Text>, request: Request, id: Str) -> Response {
+  privacy.reply(caller, request, :view(id))
 }
 
 fn start(caller: SignedIn<Text>, request: Request, id: Str) -> Response {

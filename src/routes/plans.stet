@@ -3,7 +3,7 @@ import server/http { Request, Response, SignedIn }
 import server/verbs { Verbs }
 import ../access
 import ../plan { Plan }
-import ../replies
+import ../privacy
 import ../state { database }
 
 pub fn add_routes(edit router: http.Router<Text>) {
@@ -13,8 +13,8 @@ pub fn add_routes(edit router: http.Router<Text>) {
   router.write("PUT /districts/:id/teams/:team/plan", replace_plan)
 }
 
-fn show(caller: SignedIn<Text>, request: Request, id: Str, team: Str) -> Plan {
-  database.read(request, state => replies.team_plan(state, caller.id, id, team))
+fn show(caller: SignedIn<Text>, request: Request, id: Str, team: Str) -> Response {
+  privacy.reply(caller, request, :team_plan(id, team))
 }
 
 fn replace_plan(

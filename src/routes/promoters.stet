@@ -6,7 +6,7 @@ import server/saved_state { Tx }
 import server/verbs { Verbs }
 import ../access
 import ../district { TeamName }
-import ../replies { MyTeams, Promoters }
+import ../privacy
 import ../state { database }
 
 pub fn add_routes(edit router: http.Router<Text>) {
@@ -19,12 +19,12 @@ pub fn add_routes(edit router: http.Router<Text>) {
 
 data Cursor is http.Query { from: Text = "" }
 
-fn my_teams(caller: SignedIn<Text>, request: Request, cursor: Cursor) -> MyTeams {
-  database.read(request, state => replies.my_teams(state, caller, cursor.from))
+fn my_teams(caller: SignedIn<Text>, request: Request, cursor: Cursor) -> Response {
+  privacy.reply(caller, request, :my_teams(cursor.from))
 }
 
-fn list(caller: SignedIn<Text>, request: Request, id: Str) -> Promoters {
-  database.read(request, state => replies.promoters(state, caller.id, id))
+fn list(caller: SignedIn<Text>, request: Request, id: Str) -> Response {
+  privacy.reply(caller, request, :promoters(id))
 }
 
 fn ask_to_join(caller: SignedIn<Text>, request: Request, id: Str) -> Response {

@@ -2,7 +2,7 @@
 import server/http { Request, Response, SignedIn }
 import server/verbs { Verbs }
 import ../access
-import ../replies { Corners }
+import ../privacy
 import ../state { database }
 import ../town { Layout, Town }
 
@@ -24,10 +24,10 @@ fn replace_town(caller: SignedIn<Text>, request: Request, id: Str, layout: Layou
   })
 }
 
-fn show(caller: SignedIn<Text>, request: Request, id: Str) -> Layout {
-  database.read(request, state => replies.layout(state, caller.id, id))
+fn show(caller: SignedIn<Text>, request: Request, id: Str) -> Response {
+  privacy.reply(caller, request, :layout(id))
 }
 
-fn corners(caller: SignedIn<Text>, request: Request, id: Str) -> Corners {
-  database.read(request, state => replies.corners(state, caller.id, id))
+fn corners(caller: SignedIn<Text>, request: Request, id: Str) -> Response {
+  privacy.reply(caller, request, :corners(id))
 }
