@@ -142,6 +142,32 @@ test "a promoter can be seated, be removed and leave, whatever their name" with 
   })
 }
 
+test "a promoter's districts come in pages, and a supervisor has at most 20" with scenarios {
+  with_server(() => {
+    (ann, bo) = (sign_up("ann"), sign_up("bo"))
+    var joined = List<Text>()
+    for i in 0..6 {
+      sue = sign_up("sue{i}")
+      made = tasks.map_index(21, _ => sue.post("/districts", two_teams))
+      expect made.map(reply => reply.status()).sorted() == List.filled(20, 201) + [409]
+      joined += made.filter(reply => reply.status() == 201).map(reply => reply.text_at("id"))
+    }
+
+    for id in joined {
+      expect ann.post("/districts/{id}/promoters", "").status() == 204
+    }
+
+    first = ann.get("/teams")
+    next = "/teams?from={first.text_at("next")}"
+    listed = [first, ann.get(next)].flat_map(page => {
+      List.filled_by(page.int_at("teams.size"), i => page.text_at("teams.{i}.district"))
+    })
+
+    expect listed.sorted() == joined.sorted() and not ann.get(next).body.contains("next")
+    expect bo.get(next).int_at("teams.size") == 0
+  })
+}
+
 // The residents pass the station, one every ten minutes from 08:00. Each is a friend of the last.
 fn commuters(family_name: Str, count: Int = 40) -> Text {
   residents = List.filled_by(count, i => {
@@ -365,6 +391,11 @@ fn set_up_customer(name: Str) -> Customer {
   _ = promoter.put("{path}/teams/red/plan", station_plan.replace("Station", "{name} Park"))
   _ = supervisor.post("{path}/days/1", "")
 
+  // The supervisor plays elsewhere, so that GET /teams has something of theirs to show.
+  elsewhere = "/districts/{promoter.post("/districts", setup).text_at("id")}"
+  _ = supervisor.post("{elsewhere}/promoters", "")
+  expect seat(promoter, elsewhere, name, name).status() == 200
+
   spare = log_in(name)
   Customer {
     people: [supervisor, promoter],
@@ -420,6 +451,11 @@ test "a promoter can't tell who else has an account, or plays in another distric
       _ = sign_up("cy").post("{other}/promoters", "")
       seat(sue, other, "cy", "red")
     })
+
+    // The test can't make up these requests for itself.
+    _ = ann.put("{other}/town", commuters("Lee", 1))
+    _ = ann.put("{other}/teams/red/plan", `{"stalls":[]}`)
+    for step in ["start", "days/1"] { _ = ann.post("{other}/{step}", "") }
   })
 }
 
