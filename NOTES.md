@@ -10,6 +10,13 @@
 - **When is "overnight"?** Here, at an hour in UTC that the supervisor chooses. For a class that
   can't wait, the supervisor can also play a day at once.
 - **Who may supervise?** Anyone with an account may set up a district, and supervises only that.
+  Anyone may have an account, and one account's 20 largest games take about 220 MB of memory, so
+  strangers could fill a public server. The alternative is to invite or approve supervisors.
+- **Should a supervisor be able to close a district to newcomers?** Here they can't. Those who are
+  waiting count toward its 200 promoters, so anyone who knows its id can fill it with new accounts,
+  and ask again when they're removed.
+- **Does a talk hold up the rest of a resident's walk?** Here it doesn't. Someone who is still at
+  one stall is counted as passing the next at their usual time, though they can't stop there.
 
 ## What must always hold
 1. A resident signs up only at a stall that they pass while it's open.
@@ -35,6 +42,7 @@
 - A plan counts from the next day that's played, and can't be changed after the last selling day.
 - A stall is open from `opens` until just before `closes`, within one day. Stalls may share a corner.
   Chance decides which one a passerby sees first, and who is first of those in the same minute.
+- A route may end at 24:00. That stop is counted in hour 24, and no stall can meet it.
 - Friendship is mutual. Names of corners and residents have up to 60 bytes, and must match exactly.
 - The next night is the first `night_hour` that's at least an hour after the game started or a day
   was played. Nights that are missed while the server is down aren't made up: one day is played, and
@@ -42,8 +50,8 @@
 - A customer who rejoins has to stay three more nights before they score again.
 - A cancellation's reason is `switched` if they signed with a rival, or else `wrong_offer` if it
   didn't suit them, `rushed` if the talk was under ten minutes, and otherwise `drifted_away`.
-- A sign-up `was_recommended` if, by that morning, their friends' remarks about the team added up in
-  its favor.
+- A sign-up `was_recommended` if, by that morning, their opinion of the team was above 0. Each
+  friend's remark moves it a step, between -3 and 3, so three warnings undo any amount of praise.
 - Teams with the same score share a rank.
 - A member supervises at most 20 districts, and a district has at most 200 promoters, counting those
   who are waiting for a team.

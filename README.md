@@ -119,6 +119,8 @@ stores the rows and signs people in.
 - A report has just its own team's stalls, and names just the residents who signed at them that day.
   It says rightly who is returning, and marks as recommended just those who thought well of the team
   that morning. Its cancellations name just the customers that the team lost, and are as many.
+- A resident starts with no opinion of any team. Hearing a remark moves their opinion of that team
+  by one step, up to three either way, and moves no other.
 
 These would all hold of a day on which nobody stopped. That people do stop, sign up, leave and talk
 is only tested.
@@ -145,7 +147,7 @@ a plan passes its own check whenever its corners exist and it fits the hours.
 **Proved of who sees what:**
 - Permission to see or change a team's affairs is given just to the promoters on that team and to
   the supervisor, and permission to run a district just to its supervisor. That looking them up
-  misses nobody, and that each route asks on behalf of its real caller, are only tested.
+  misses nobody is only tested.
 - No reply to a GET, and no refusal of one, depends on a rival's plan or reports, on anything about
   the town but its counts of passersby, or on anything about the market but the day and the scores.
   The supervisor may see the plans, reports and town, but no more of the market.
@@ -166,6 +168,7 @@ promoter's seat is stored by district and member, so they can't have two.
 - That a team's own reports, and the replies to its writes, don't give away a rival's plan or the
   town. Whole games are played with two plans that do equally well, and have to look the same to the
   rival.
+- That each GET sends what's saved, and that only signing up tells whether a name has an account.
 - That the counts of passersby are right, and that a district is hidden from those outside it.
 - That valid requests are accepted, and that each night comes once, through crashes, races and
   outages.
