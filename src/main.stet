@@ -12,6 +12,7 @@ import server/saved_state
 import ./routes/accounts
 import ./routes/districts
 import ./routes/promoters
+import ./routes/class_lists
 import ./routes/towns
 import ./routes/plans
 import ./routes/days
@@ -21,6 +22,7 @@ fn add_routes(edit router: http.Router<Text>) {
   accounts.add_routes(edit router)
   districts.add_routes(edit router)
   promoters.add_routes(edit router)
+  class_lists.add_routes(edit router)
   towns.add_routes(edit router)
   plans.add_routes(edit router)
   days.add_routes(edit router)

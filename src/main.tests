@@ -168,6 +168,82 @@ test "a promoter's districts come in pages, and a supervisor has at most 20" wit
   })
 }
 
+fn list_of(names: [Text]) -> Text { json.object().put("names", names).finish() }
+
+fn set_list(supervisor: TestClient, path: Str, names: [Text]) -> Reply {
+  supervisor.put("{path}/class-list", list_of(names))
+}
+
+// The statuses of a GET, a PUT and a DELETE of the class list.
+fn try_list(caller: TestClient, path: Str) -> List<Int> {
+  list = "{path}/class-list"
+  [
+    caller.get(list).status(),
+    set_list(caller, path, ["zed"]).status(),
+    caller.delete(list).status(),
+  ]
+}
+
+test "only the supervisor sees, replaces or deletes a class list" with scenarios {
+  with_server(() => {
+    (sue, bo) = (sign_up("sue"), sign_up("bo"))
+    path = add_district(sue)
+    ann = recruit(sue, path, "ann", "red")
+    _ = bo.post("{path}/promoters", "")
+    expect try_list(sue, path) == [404, 204, 204]
+
+    for names in [list_of(["ann", "bo"]), list_of(["cy ", "BO"])] {
+      expect sue.put("{path}/class-list", names).status() == 204
+      expect try_list(ann, path) == [403, 403, 403]
+      expect try_list(bo, path) == [404, 404, 404]
+      expect try_list(anonymous(), path) == [401, 401, 401]
+      expect sue.get("{path}/class-list").body == names
+    }
+
+    expect sue.get("{add_district(sue)}/class-list").status() == 404
+    expect sue.delete(path).status() == 204
+    expect try_list(sue, path) == [404, 404, 404]
+  })
+}
+
+test "a class list has up to 200 different names, of 1 to 64 bytes" with scenarios {
+  with_server(() => {
+    sue = sign_up("sue")
+    path = add_district(sue)
+    longest = List.filled_by(200, i => "{i}".pad_start(64, '<'))
+    expect sue.put("{path}/class-list", list_of(longest).replace("<", `\u003c`)).status() == 204
+
+    for bad in ["", " ", "\u{3000}", "é".repeat(32) + "e", "DEE"] {
+      refused = set_list(sue, path, ["dee", bad])
+      expect refused.status() == 400 and refused.text_at("field") == "names[1]"
+    }
+
+    expect set_list(sue, path, longest + ["dee"]).text_at("field") == "names"
+    expect sue.put("{path}/class-list", `{}`).text_at("field") == "names"
+    expect sue.get("{path}/class-list").body == list_of(longest)
+  })
+}
+
+fn replies_about_cy(supervisor: TestClient, path: Str) -> List<(Int, Text)> {
+  [
+    set_list(supervisor, path, ["cy", "CY"]),
+    set_list(supervisor, path, ["CY"]),
+    supervisor.get("{path}/class-list"),
+    supervisor.get("{path}/promoters"),
+    supervisor.delete("{path}/class-list"),
+  ].map(reply => (reply.status(), reply.body))
+}
+
+test "no reply about a class list tells whether a name has an account" with scenarios {
+  with_server(() => {
+    sue = sign_up("sue")
+    path = add_district(sue)
+    without_account = replies_about_cy(sue, path)
+    _ = sign_up("cy")
+    expect replies_about_cy(sue, path) == without_account
+  })
+}
+
 // The residents pass the station, one every ten minutes from 08:00. Each is a friend of the last.
 fn commuters(family_name: Str, count: Int = 40) -> Text {
   residents = List.filled_by(count, i => {
@@ -387,6 +463,7 @@ fn set_up_customer(name: Str) -> Customer {
   _ = supervisor.put("{path}/town", commuters(name, 3))
   promoter = recruit(supervisor, path, "{name}-red", "red")
   leaver = recruit(supervisor, path, "{name}-blue", "blue")
+  _ = set_list(supervisor, path, ["{name}-red", "{name}-late"])
   _ = supervisor.post("{path}/start", "")
   _ = promoter.put("{path}/teams/red/plan", station_plan.replace("Station", "{name} Park"))
   _ = supervisor.post("{path}/days/1", "")
@@ -456,6 +533,24 @@ test "a promoter can't tell who else has an account, or plays in another distric
     _ = ann.put("{other}/town", commuters("Lee", 1))
     _ = ann.put("{other}/teams/red/plan", `{"stalls":[]}`)
     for step in ["start", "days/1"] { _ = ann.post("{other}/{step}", "") }
+  })
+}
+
+test "nobody but the supervisor can tell who else is on the class list" with scenarios {
+  set_time_limit(5m)
+  two_worlds.run(with_server, worlds => {
+    Game { path, sue, ann, .. } = start_game(residents: 1)
+    cy = sign_up("cy")
+    _ = cy.post("{path}/promoters", "")
+    _ = worlds.secretly_either(
+      owner: sue,
+      outsiders: [ann, cy],
+      () => set_list(sue, path, ["cy", "dee"]),
+      () => set_list(sue, path, ["eli", "CY", "bo"]),
+    )
+
+    _ = ann.put("{path}/teams/red/plan", station_plan)
+    for outsider in [ann, cy] { _ = outsider.post("{path}/days/1", "") }
   })
 }
 

@@ -11,6 +11,7 @@ pub type Get =
   | my_teams(cursor: Text)
   | view(id: Text)
   | promoters(id: Text)
+  | class_list(id: Text)
   | layout(id: Text)
   | corners(id: Text)
   | team_plan(id: Text, team: Text)
@@ -29,6 +30,7 @@ fn reply_to(state: State, caller: SignedIn<Text>, get: Get) -> http.Response {
     :my_teams(cursor) => http.json_of(200, replies.my_teams(state, caller, cursor))
     :view(id) => http.json_of(200, replies.view(state, member, id))
     :promoters(id) => http.json_of(200, replies.promoters(state, member, id))
+    :class_list(id) => http.json_of(200, replies.class_list(state, member, id))
     :layout(id) => http.json_of(200, replies.layout(state, member, id))
     :corners(id) => http.json_of(200, replies.corners(state, member, id))
     :team_plan(id, team) => http.json_of(200, replies.team_plan(state, member, id, team))

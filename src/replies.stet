@@ -2,6 +2,7 @@
 import json { Json }
 import server/http { SignedIn }
 import ./access
+import ./class_list { ClassList }
 import ./customers { Placing, Tally }
 import ./district { District, Seat, Setup, Status }
 import ./plan { Plan }
@@ -52,6 +53,10 @@ pub data Promoters is Json { promoters: List<Seat> }
 
 pub fn promoters(state: State, member: Str, id: Str) -> Promoters {
   Promoters { promoters: state.promoters(access.player(state, member, id)) }
+}
+
+pub fn class_list(state: State, member: Str, id: Str) -> ClassList {
+  state.class_list(access.supervisor(state, member, id))
 }
 
 pub fn layout(state: State, member: Str, id: Str) -> Layout {

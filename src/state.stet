@@ -8,6 +8,7 @@ import server/jobs
 import server/saved_state { Tx }
 import server/store
 import ./access { Dismissal, Player, Supervisor, Team }
+import ./class_list { ClassList }
 import ./customers { Contract, Placing }
 import ./district { District, Seat, Setup, TeamName }
 import ./market { Market }
@@ -36,6 +37,7 @@ pub type State {
 
   // By district and member, so that a promoter can't be on two of a district's teams.
   seats: store.Table<(Text, Text), Seat, store.InMemory, SeatIndexes> = store.Table(),
+  class_lists: store.Table<Text, ClassList> = store.Table(),
   towns: store.Table<Text, Town> = store.Table(),
   plans: store.Table<(Text, Text), Plan> = store.Table(),  // by district and team
   markets: store.Table<Text, Market> = store.Table(),
@@ -73,9 +75,11 @@ fn State.district_of(self, id: Str) -> District {
 
 pub fn State.remove_district(edit self, by: Supervisor) {
   // A new table won't compile until it's listed here.
-  State { districts: _, seats: _, towns: _, plans: _, markets: _, reports: _ } = self
+  State { districts: _, seats: _, class_lists: _, towns: _, plans: _, markets: _, reports: _ } =
+    self
   @districts.remove(by.district)
   _ = @seats.remove_range(:under(by.district))
+  @class_lists.remove(by.district)
   @towns.remove(by.district)
   _ = @plans.remove_range(:under(by.district))
   @markets.remove(by.district)
@@ -122,6 +126,17 @@ pub fn State.unseat(edit self, by: Dismissal) {
   if not @seats.has((by.district, by.promoter)) { fail error.not_found() }
   @seats.remove((by.district, by.promoter))
 }
+
+pub fn State.class_list(self, by: Supervisor) -> ClassList {
+  error.found(@class_lists.get(by.district))
+}
+
+pub fn State.set_class_list(edit self, by: Supervisor, list: ClassList) {
+  list.check()
+  @class_lists.put(by.district, list)
+}
+
+pub fn State.remove_class_list(edit self, by: Supervisor) { @class_lists.remove(by.district) }
 
 pub fn State.set_town(edit self, by: Supervisor, take new_town: Town) {
   @district_of(by.district).check_setting_up()

@@ -77,6 +77,21 @@ test "a district has at most 200 promoters" {
     .allows("sue", state => for i in 0..200 { add_seat(edit state, "{i}", "red") })
 }
 
+fn set_list(edit state: State, take names: class_list.ListedNames) {
+  state.class_lists.put("d", ClassList { names })
+}
+
+test "only the supervisor changes the class list" {
+  (rule, user_id) = ("only the supervisor changes the class list", each("sue", "ann", "bo", ""))
+  expected = if user_id == "sue" { none } else { some(rule) }
+  var before = in_setup()
+  expect before.rule_against(user_id, state => set_list(edit state, ["bo"])) == expected
+
+  set_list(edit before, ["cy"])
+  expect before.rule_against(user_id, state => set_list(edit state, ["bo"])) == expected
+  expect before.rule_against(user_id, state => state.class_lists.remove("d")) == expected
+}
+
 fn town_with(corner: district.Name) -> Town {
   ada = town.Resident { name: "Ada", need: :calls, route: [] }
   Town(Layout { corners: [corner], residents: [ada] }) catch _ { panic("the layout is valid") }
@@ -273,13 +288,15 @@ test "a report is saved as its day is played, and never changes" {
 test "deleting a district leaves none of its rows" {
   var before = after_days(1)
   before.plans.put(("d", "red"), Plan { stalls: [] })
+  set_list(edit before, ["bo"])
   var after = copy before, tx = saved_state.fake_tx("sue", Moment.epoch())
   after.remove_district(access.supervisor(after, "sue", "d"))
   saved_state.run_rules(before, after, edit tx)
-  State { districts, seats, towns, plans, markets, reports } = after
+  State { districts, seats, class_lists, towns, plans, markets, reports } = after
   expect tx.broken_rule is none
   expect districts.size()
       + seats.size()
+      + class_lists.size()
       + towns.size()
       + plans.size()
       + markets.size()

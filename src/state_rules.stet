@@ -9,7 +9,7 @@ pub State is saved_state.Stored {
   // It's proved that no route or job breaks the others.
   fn rules(before: State, after: State, edit tx: Tx) {
     // A new table won't compile until it's listed here.
-    State { districts, seats, towns, plans, markets, reports } = after
+    State { districts, seats, class_lists, towns, plans, markets, reports } = after
 
     own_districts = districts.all_changes(before.districts, (_, was, now) => match (was, now) {
       (some(a), some(b)) => a.supervisor == b.supervisor and a.setup == b.setup
@@ -49,6 +49,13 @@ pub State is saved_state.Stored {
       few_seats,
       message: "This district already has 200 promoters.",
     )
+
+    own_lists = class_lists.all_changes(
+      before.class_lists,
+      (id, _, _) => before.is_supervisor(tx.user_id, id),
+    )
+    kept_own_lists = tx.keeps_rule("only the supervisor changes the class list", own_lists)
+    proved require kept_own_lists
 
     own_towns = towns.all_changes(before.towns, (id, _, _) => {
       before.is_supervisor(tx.user_id, id)

@@ -5,11 +5,12 @@ part of state
 // mistake in `is_supervisor` or `team_of` doesn't change it too.
 pub spec fn State.looks_like(self, other: State, member: Str) -> Bool {
   // A new table won't compile until it's listed here.
-  State { districts, seats, towns, plans, markets, reports } = self
+  State { districts, seats, class_lists, towns, plans, markets, reports } = self
 
   identical(districts, other.districts) and identical(seats, other.seats) and every id: Text {
     supervises = districts.row(id)?.supervisor == member
     towns_look_alike(towns.row(id), other.towns.row(id), supervises)
+      and (not supervises or identical(class_lists.row(id), other.class_lists.row(id)))
       and markets_look_alike(markets.row(id), other.markets.row(id))
       and every team: Text {
         if supervises or seats.row((id, member))?.team == team {
