@@ -19,6 +19,8 @@ pub fn ClassList.check(self) {
   }
 }
 
+pub fn ClassList.login_keys(self) -> List<Text> { @names.map(name => login_key(name)) }
+
 // Two names log in to the same account just when they have the same key. server/members can only
 // compare a name with an account that exists, so this repeats its rule, and the tests compare them.
 // `unicode.name_key` won't do, since it would let the owner of "Straße" in as "strasse".

@@ -9,6 +9,7 @@ import server/scenarios {
 }
 import server/two_worlds
 import ./clock_time { ClockTime }
+import ./district { Seat }
 import ./fixtures
 import ./plan
 import ./street { Stand }
@@ -244,6 +245,96 @@ test "no reply about a class list tells whether a name has an account" with scen
   })
 }
 
+fn ask(promoter: TestClient, path: Str) -> Reply { promoter.post("{path}/promoters", "") }
+
+fn is_not_listed(reply: Reply) -> Bool {
+  reply.status() == 403 and reply.text_at("error") == "not_listed"
+}
+
+// Everyone who has a place, as "ann:red", or as "bo" while they wait.
+fn places(supervisor: TestClient, path: Str) -> List<Text> {
+  seats = json.decode<List<Seat>>(supervisor.get("{path}/promoters").json_at("promoters"))
+  seats.map(it => if it.team is some(team) { "{it.promoter}:{team}" } else { it.promoter }).sorted()
+}
+
+test "a class list clears out strangers, and keeps them out until it's deleted" with scenarios {
+  set_time_limit(120s)
+  with_server(() => {
+    (sue, bo) = (sign_up("sue"), sign_up("bo"))
+    path = add_district(sue)
+    list = "{path}/class-list"
+    ann = recruit(sue, path, "ann", "red")
+    strangers = List.filled_by(199, i => sign_up("stranger{i}"))
+    for stranger in strangers { expect ask(stranger, path).status() == 204 }
+    expect ask(bo, path).status() == 409
+
+    // In a full district, being listed gives no place, and not being listed is what's reported.
+    everyone = List.filled_by(199, i => "stranger{i}") + ["bo"]
+    expect set_list(sue, path, everyone).status() == 204 and places(sue, path).size == 200
+    expect ask(bo, path).status() == 409 and is_not_listed(ask(sign_up("zed"), path))
+
+    expect set_list(sue, path, ["BO", "cy"]).status() == 204
+    expect places(sue, path) == ["ann:red"]
+    expect is_not_listed(ask(strangers[0], path))
+    expect ask(bo, path).status() == 204
+    cy = sign_up("cy")
+    expect ask(cy, path).status() == 204 and ask(sue, path).text_at("error") == "is_supervisor"
+
+    // Ann isn't listed, so she has her place only until she leaves.
+    expect ask(ann, path).status() == 204 and places(sue, path) == ["ann:red", "bo", "cy"]
+    expect try_list(ann, path) == [403, 403, 403] and try_list(bo, path) == [404, 404, 404]
+    expect ann.delete("{path}/promoters/ann").status() == 204
+    expect is_not_listed(ask(ann, path))
+
+    twice = set_list(sue, path, ["dee", "eli", "Dee"])
+    expect twice.status() == 400 and twice.text_at("field") == "names[2]"
+    expect set_list(sue, path, everyone + ["dee"]).status() == 400
+    power_loss()
+    start([])
+    expect sue.get(list).body == `{"names":["BO","cy"]}` and places(sue, path) == ["bo", "cy"]
+
+    expect seat(sue, path, "bo", "blue").status() == 200
+    expect set_list(sue, path, []).status() == 204 and places(sue, path) == ["bo:blue"]
+    expect sue.get(list).body == `{"names":[]}` and is_not_listed(ask(cy, path))
+    for _ in 0..2 { expect sue.delete(list).status() == 204 }
+    expect sue.get(list).status() == 404 and ask(cy, path).status() == 204
+  })
+}
+
+test "someone who asks just as a list without them is set is left out" with scenarios {
+  with_server(() => {
+    (sue, cy, dee) = (sign_up("sue"), sign_up("cy"), sign_up("dee"))
+    path = add_district(sue)
+    _ = recruit(sue, path, "bo", "blue")
+    _ = ask(cy, path)
+    setter = each(0, 1)
+    replies = simulate(only: [], () => tasks.map_index(2, i => {
+      if i == setter { set_list(sue, path, ["cy"]) } else { ask(dee, path) }
+    }))
+
+    expect replies[setter].status() == 204
+    expect replies[1 - setter].status() == 204 or is_not_listed(replies[1 - setter])
+    expect places(sue, path) == ["bo:blue", "cy"]
+  })
+}
+
+test "a listed name lets in the account that it logs in to, and only in its district"
+    with scenarios {
+  with_server(() => {
+    sue = sign_up("sue")
+    (path, other) = (add_district(sue), add_district(sue))
+    accounts = ["Zoë", "ann@example.com", "strasse", "Straße", "kim", "\u{212A}im"].map(name => {
+      sign_up(name.percent_encode())
+    })
+
+    for account in accounts { _ = (ask(account, path), ask(account, other)) }
+    _ = set_list(sue, path, ["ZOE\u{308}", "Ann@Example.com ", "STRASSE", "KIM"])
+    expect places(sue, path) == ["Zoë", "ann@example.com", "kim", "strasse"]
+    expect accounts.map(account => ask(account, path).status()) == [204, 204, 204, 403, 204, 403]
+    expect places(sue, other).size == 6
+  })
+}
+
 // The residents pass the station, one every ten minutes from 08:00. Each is a friend of the last.
 fn commuters(family_name: Str, count: Int = 40) -> Text {
   residents = List.filled_by(count, i => {
@@ -373,6 +464,17 @@ test "everyone sees the scores, which count a customer only once they've stayed"
     expect final.json_at("is_final") == "true" and stayed > 0
     expect final.text_at("teams.0.team") == "blue" and final.int_at("teams.0.score") == stayed
     expect final.json_at("teams.1") == `{"rank":2,"team":"red","score":0}`
+  })
+}
+
+test "a class list can be set during a game, and after it" with scenarios {
+  with_server(() => {
+    Game { path, sue, .. } = start_game()
+    cy = sign_up("cy")
+    expect set_list(sue, path, ["cy"]).status() == 204 and ask(cy, path).status() == 204
+    for n in 1..=5 { _ = sue.post("{path}/days/{n}", "") }
+    expect sue.get(path).text_at("status") == "finished"
+    expect set_list(sue, path, []).status() == 204 and places(sue, path) == ["ann:red", "bo:blue"]
   })
 }
 

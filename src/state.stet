@@ -8,7 +8,7 @@ import server/jobs
 import server/saved_state { Tx }
 import server/store
 import ./access { Dismissal, Player, Supervisor, Team }
-import ./class_list { ClassList }
+import ./class_list { ClassList, login_key }
 import ./customers { Contract, Placing }
 import ./district { District, Seat, Setup, TeamName }
 import ./market { Market }
@@ -100,14 +100,20 @@ pub fn State.teams_of(self, caller: http.SignedIn<Text>, cursor: Str) -> store.P
   seats.page(cursor, 100, ((id, _), seat) => Membership { district: id, team: seat.team })
 }
 
-// Anyone who has been told a district's id may ask to join. Asking again changes nothing.
+// Anyone who has been told a district's id may ask to join, unless it has a class list that leaves
+// them out. Asking again changes nothing.
 pub fn State.ask_to_join(edit self, tx: Tx, id: Str) {
   if error.found(@districts.get(id)).supervisor == tx.user_id {
     fail error.conflict("the supervisor can't be on a team", code: "is_supervisor")
   }
 
   if @seats.has((id, tx.user_id)) { return }
-  @seats.insert((id, tx.user_id), Seat { promoter: error.found(tx.members.get(tx.user_id)).name })
+  promoter = error.found(tx.members.get(tx.user_id)).name
+  if @class_lists.get(id) is some(list) and not list.login_keys().has(login_key(promoter)) {
+    fail error.forbidden("you aren't on this district's class list", code: "not_listed")
+  }
+
+  @seats.insert((id, tx.user_id), Seat { promoter })
 }
 
 // Puts a promoter on a team, which takes them off any other in this district.
@@ -131,9 +137,15 @@ pub fn State.class_list(self, by: Supervisor) -> ClassList {
   error.found(@class_lists.get(by.district))
 }
 
+// Removes those who are waiting for a team and aren't on the new list.
 pub fn State.set_class_list(edit self, by: Supervisor, list: ClassList) {
   list.check()
   @class_lists.put(by.district, list)
+
+  listed = list.login_keys()
+  for (key, seat) in @seats.all().under(by.district).to_list() {
+    if seat.team is none and not listed.has(login_key(seat.promoter)) { @seats.remove(key) }
+  }
 }
 
 pub fn State.remove_class_list(edit self, by: Supervisor) { @class_lists.remove(by.district) }

@@ -92,6 +92,24 @@ test "only the supervisor changes the class list" {
   expect before.rule_against(user_id, state => state.class_lists.remove("d")) == expected
 }
 
+fn add_waiting(edit state: State, name: Str) {
+  state.seats.put(("d", name), Seat { promoter: name })
+}
+
+test "everyone who is waiting is on the class list, if there is one" {
+  rule = "everyone who is waiting is on the class list, if there is one"
+  var before = in_setup()
+  add_waiting(edit before, "Bo")
+  expect before.allows("sue", state => set_list(edit state, ["cy", "BO"]))
+  expect before.rule_against("sue", state => set_list(edit state, ["cy"])) == rule
+  expect before.rule_against("sue", state => set_list(edit state, [])) == rule
+
+  set_list(edit before, ["cy", "BO"])
+  expect before.allows("cy", state => add_waiting(edit state, "cy"))
+  expect before.rule_against("dee", state => add_waiting(edit state, "dee")) == rule
+  expect before.rule_against("ann", state => add_waiting(edit state, "ann")) == rule
+}
+
 fn town_with(corner: district.Name) -> Town {
   ada = town.Resident { name: "Ada", need: :calls, route: [] }
   Town(Layout { corners: [corner], residents: [ada] }) catch _ { panic("the layout is valid") }

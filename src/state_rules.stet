@@ -57,6 +57,18 @@ pub State is saved_state.Stored {
     kept_own_lists = tx.keeps_rule("only the supervisor changes the class list", own_lists)
     proved require kept_own_lists
 
+    only_listed = class_lists.all_changes(before.class_lists, (id, _, _) => {
+      after.lists_all_waiting(id, seats.all().under(id).values())
+    })
+      and seats.all_changes(before.seats, ((id, _), _, now) => match now {
+        some(seat) => after.lists_all_waiting(id, [seat])
+        none => true
+      })
+
+    kept_only_listed =
+      tx.keeps_rule("everyone who is waiting is on the class list, if there is one", only_listed)
+    proved require kept_only_listed
+
     own_towns = towns.all_changes(before.towns, (id, _, _) => {
       before.is_supervisor(tx.user_id, id)
         and (not districts.has(id) or before.districts.get(id)?.status is some(:setting_up))
@@ -159,6 +171,11 @@ pub State is saved_state.Stored {
       }
     }
   }
+}
+
+fn State.lists_all_waiting(self, id: Str, seats: [Seat]) -> Bool {
+  listed = (@class_lists.get(id) else return true).login_keys()
+  seats.all(seat => seat.team is not none or listed.has(login_key(seat.promoter)))
 }
 
 // A proof starts from any rows at all, so this can only ask that no change puts them out of step.
