@@ -12,3 +12,6 @@ limits src/main.stet
 
   // A GET that read the store for itself would be outside the proof in privacy.stet.
   only src/privacy may use saved_state.Database.read, saved_state.Database.state
+
+  // No other module can put the server's copy of SUPERVISOR_KEY in a reply, a log or a row.
+  only src/supervisor_key may use settings.Secret.expose

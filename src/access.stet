@@ -1,7 +1,22 @@
 // Who may do what. The tables are private to state.stet, whose methods take one of the permissions
 // below and find their rows by what it holds. Only this module can make a permission.
 import error
+import settings
+import server/http
 import ./state { State }
+import ./supervisor_key { SupervisorKey }
+
+// The caller may set up a district.
+pub check Founder {}
+
+pub fn founder(request: http.Request) -> Founder {
+  key = settings.Given<SupervisorKey>.get()
+  if key.is_set() and not key.admits(request.header_bytes("supervisor-key")) {
+    fail error.forbidden("setting up a district needs the supervisor key", code: "supervisor_key")
+  }
+
+  Founder {}
+}
 
 // The caller takes part in this district, as its supervisor or as a promoter.
 pub check Player { pub readonly district: Text }

@@ -4,8 +4,8 @@ import tasks
 import server/access_test { Customer }
 import server/request_search
 import server/scenarios {
-  Reply, TestClient, anonymous, as_user, becomes_true, day, kill, move_clock, power_loss, start,
-  wait,
+  Reply, TestClient, anonymous, as_user, becomes_true, checkpoint, count_writes_containing, day,
+  kill, main_host, move_clock, power_loss, run_command, start, wait,
 }
 import server/two_worlds
 import ./clock_time { ClockTime }
@@ -731,5 +731,84 @@ test "an old session needs the password to delete the account" with scenarios {
     wait(day)
     expect ann.delete("/me").status() == 403
     expect ann.call("DELETE", "/me", `{"password":"ann password"}`).status() == 204
+  })
+}
+
+const right_key = "corners-and-word-2027"
+
+fn with_key(client: TestClient, key: Str) -> TestClient {
+  client.with_header("Supervisor-Key", key)
+}
+
+test "on a server with a key, only setting up a district needs it" with scenarios {
+  with_server(() => {
+    sue = sign_up("sue")
+    path = add_district(sue)
+    start(["SUPERVISOR_KEY={right_key}"])
+    refused = sue.post("/districts", two_teams)
+    expect refused.status() == 403 and refused.text_at("error") == "supervisor_key"
+    for wrong in ["corners-and-word-202", "CORNERS-AND-WORD-2027", "{right_key}7", ""] {
+      reply = with_key(sue, wrong).post("/districts", two_teams)
+      expect reply.status() == 403 and reply.body == refused.body
+    }
+
+    expect sue.get("/districts").int_at("districts.size") == 1
+    expect with_key(sue, right_key).post("/districts", two_teams).status() == 201
+    expect with_key(anonymous(), right_key).post("/districts", two_teams).status() == 401
+    expect anonymous().post("/districts", two_teams).status() == 401
+
+    expect sue.put("{path}/town", commuters("Lee")).status() == 204
+    expect sue.post("{path}/start", "").status() == 200
+    expect sue.post("{path}/days/1", "").status() == 200
+    _ = recruit(sue, path, "ann", "red")
+
+    shortest = "sixteen bytes..."
+    start(["SUPERVISOR_KEY={shortest}"])
+    expect with_key(sue, right_key).post("/districts", two_teams).status() == 403
+    expect with_key(sue, shortest).post("/districts", two_teams).status() == 201
+    expect sue.post("{path}/days/2", "").status() == 200 and try_list(sue, path) == [404, 204, 204]
+    expect sue.delete(path).status() == 204
+  })
+}
+
+test "a server without a key ignores the header" with scenarios {
+  with_server(() => {
+    sue = with_key(with_key(sign_up("sue"), "one"), "another")
+    expect sue.post("/districts", two_teams).status() == 201
+  })
+}
+
+test "the key is in no reply, log or saved data" with scenarios {
+  with_server(() => {
+    since = checkpoint()
+    start(["SUPERVISOR_KEY={right_key}"])
+    sue = sign_up("sue").with_header("Idempotency-Key", "first-district")
+    keyed = with_key(sue, right_key)
+    replies = [
+      keyed.post("/districts", `{}`),
+      keyed.post("/districts", two_teams),
+      keyed.post("/districts", two_teams),
+      keyed.get("/districts"),
+      sue.post("/districts", two_teams),  // Even a repeat needs the key.
+      with_key(sue, "{right_key}7").post("/districts", two_teams),
+      with_key(anonymous(), right_key).post("/districts", two_teams),
+    ]
+
+    start([])
+    expect replies.map(reply => reply.status()) == [400, 201, 201, 200, 403, 403, 401]
+    expect not replies.any(reply => reply.contains(right_key))
+    expect since.places_reached(right_key) == [] and not since.output().contains(right_key)
+    expect count_writes_containing(right_key) == 0 and count_writes_containing("Old Market") > 0
+  })
+}
+
+test "a key under 16 bytes stops the server before it opens its data" with scenarios {
+  scenarios.run(main, autostart: false, () => {
+    key = each("", "short", "fifteen-bytes..")
+    ran = run_command("SUPERVISOR_KEY={key}")
+    said = ran.stdout + ran.stderr
+    expect ran.exit_code == 2 and said.contains("SUPERVISOR_KEY")
+    expect key.is_empty() or not said.contains(key)
+    expect main_host().edit_disk(disk => disk.files.is_empty())
   })
 }

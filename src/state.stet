@@ -7,7 +7,7 @@ import server/http
 import server/jobs
 import server/saved_state { Tx }
 import server/store
-import ./access { Dismissal, Player, Supervisor, Team }
+import ./access { Dismissal, Founder, Player, Supervisor, Team }
 import ./class_list { ClassList, login_key }
 import ./customers { Contract, Placing }
 import ./district { District, Seat, Setup, TeamName }
@@ -49,7 +49,7 @@ pub State is store.Tables
 pub const database = saved_state.Database<State>.new()
 
 // Adds a district that's supervised by whoever makes this change, and returns its id.
-pub fn State.add_district(edit self, edit tx: Tx, setup: Setup) -> Text {
+pub fn State.add_district(edit self, edit tx: Tx, _by: Founder, setup: Setup) -> Text {
   id = tx.new_id()
   @districts.insert(id, District { supervisor: tx.user_id, setup })
   id

@@ -16,8 +16,9 @@ pub fn add_routes(edit router: http.Router<Text>) {
 }
 
 fn create(caller: SignedIn<Text>, request: Request, setup: Setup) -> Response {
+  by = access.founder(request)
   database.write(request, caller, (state, tx) => {
-    id = state.add_district(edit tx, setup)
+    id = state.add_district(edit tx, by, setup)
     Created(replies.view(state, tx.user_id, id)).respond()
   })
 }
