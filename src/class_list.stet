@@ -19,7 +19,13 @@ pub fn ClassList.check(self) {
   }
 }
 
-pub fn ClassList.login_keys(self) -> List<Text> { @names.map(name => login_key(name)) }
+pub fn ClassList.login_keys(self) -> List<Text> {
+  claim every key: Text {
+    result.has(key) == @names.any(name => login_key(name) == key)
+  }
+
+  @names.map(name => login_key(name))
+}
 
 // Two names log in to the same account just when they have the same key. server/members can only
 // compare a name with an account that exists, so this repeats its rule, and the tests compare them.

@@ -137,15 +137,38 @@ pub fn State.class_list(self, by: Supervisor) -> ClassList {
   error.found(@class_lists.get(by.district))
 }
 
-// Removes those who are waiting for a team and aren't on the new list.
 pub fn State.set_class_list(edit self, by: Supervisor, list: ClassList) {
   list.check()
   @class_lists.put(by.district, list)
+  @remove_unlisted(by.district, list.login_keys())
+}
 
-  listed = list.login_keys()
-  for (key, seat) in @seats.all().under(by.district).to_list() {
-    if seat.team is none and not listed.has(login_key(seat.promoter)) { @seats.remove(key) }
+// Removes those who are waiting for a team in this district, and whose login key isn't listed.
+fn State.remove_unlisted(edit self, id: Str, listed: [Text]) {
+  // Nobody else loses their place, and nobody gains one.
+  claim every key: (Text, Text) {
+    was = (old @seats).row(key)
+    @seats.row(key) == if key.0 == id and is_unlisted(was, listed) { none } else { was }
   }
+
+  keys = @seats.all().under(id).keys()
+  for done, key in keys {
+    invariant every each: (Text, Text) {
+      was = (old @seats).row(each)
+      @seats.row(each)
+        == if keys[..done].has(each) and is_unlisted(was, listed) { none } else { was }
+    }
+
+    if @seats.get(key) is some(seat)
+        and seat.team is none
+        and not listed.has(login_key(seat.promoter)) {
+      @seats.remove(key)
+    }
+  }
+}
+
+spec fn is_unlisted(row: Seat?, listed: [Text]) -> Bool {
+  row is some(seat) and seat.team is none and not listed.has(login_key(seat.promoter))
 }
 
 pub fn State.remove_class_list(edit self, by: Supervisor) { @class_lists.remove(by.district) }

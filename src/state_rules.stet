@@ -169,8 +169,30 @@ pub State is saved_state.Stored {
           identical(earlier, later) or after.has_next_day(before, id, earlier)
         }
       }
+
+      // Everyone who is waiting stays listed, and not just those in the rows that changed.
+      proved require if before.has_no_strangers() { after.has_no_strangers() }
     }
   }
+}
+
+spec fn State.has_no_strangers(self) -> Bool {
+  every id: Text {
+    every member: Text {
+      if @class_lists.row(id) is some(list)
+          and @seats.row((id, member)) is some(seat)
+          and seat.team is none {
+        if list.login_keys() returns listed {
+          if login_key(seat.promoter) returns key { listed.has(key) }
+        }
+      }
+    }
+  }
+}
+
+// That covers a new server, and one whose data is older than class lists.
+pub proof fn State.starts_with_no_strangers(self) {
+  claim if every id: Text { @class_lists.row(id) is none } { @has_no_strangers() }
 }
 
 fn State.lists_all_waiting(self, id: Str, seats: [Seat]) -> Bool {
