@@ -1,6 +1,7 @@
 // Plays the largest game that the limits allow on the built server, and kills it halfway. It's
 // given the program's path in PROGRAM, a free port in PORT, and its address in URL.
 import exec
+import io
 import json { Json }
 import settings
 import unix
@@ -11,6 +12,10 @@ data Joined is Json { token: Text }
 
 data Setup is Json { name: Text, teams: List<Text>, selling_days: Int, stall_hours: Int }
 data District is Json { id: Text, status: Text, days_played: Int }
+
+data ClassList is Json { names: List<Text> }
+data Seat { promoter: Text }
+data Promoters is Json { promoters: List<Seat> }
 
 data Stop { corner: Text, at: Text }
 data Resident { name: Text, need: Text, route: List<Stop>, curiosity: Int, patience: Int }
@@ -70,25 +75,76 @@ fn largest_plan() -> Plan {
   Plan { stalls }
 }
 
+// Fills the district from the longest list, and then replaces that with one that has half of them.
+// The names aren't ASCII, since those take the longest to compare.
+fn fill_class(api: web.Client, url: Url, id: Str) {
+  names = List.filled_by(300, i => "Я".repeat(30) + i.zero_pad(4))
+  set_list(api, id, names[..200])
+  for name in names[..200] {
+    promoter = sign_up(url, name.replace("Я", "я"))
+    _ = promoter.request("/districts/{id}/promoters", web.Request { method: "POST" })
+  }
+
+  set_list(api, id, names[100..])
+  waiting = api.get_json<Promoters>("/districts/{id}/promoters").promoters
+  if waiting.size != 100 {
+    panic("the list should have kept half of those who were waiting")
+  }
+}
+
+fn set_list(api: web.Client, id: Str, names: [Text]) {
+  list = ClassList { names: copy names }
+  put = web.Request { method: "PUT", body: :json(json.encode(list)) }
+  _ = api.request("/districts/{id}/class-list", put)
+  if api.get_json<ClassList>("/districts/{id}/class-list") != list { panic("the list has changed") }
+}
+
+fn sign_up(url: Url, name: Str) -> web.Client {
+  var api = web.Client { site: web.site(url) }
+  login = Login { name, password: "a long password" }
+  token = api.post_json<Joined>("/join", json.encode(login)).token
+  api.auth = web.bearer_from_secret(copy token, url)
+  api
+}
+
+const key = "corners-and-word-2027"
+
+fn program() -> exec.Command { settings.program("PROGRAM") else panic("PROGRAM isn't set") }
+
+fn with_key(value: Str) -> exec.Start {
+  exec.Start {
+    settings: [exec.any_env("SUPERVISOR_KEY", value)],
+    overrides: exec.any_environment(),
+  }
+}
+
+// Only a real process shows whether an empty variable can be told from one that isn't set.
+fn check_empty_key() {
+  if exec.run(program(), with_key(""), timeout: 20s).code() != 2 {
+    panic("an empty key didn't stop the server")
+  }
+
+  if not io.list_names(".").is_empty() { panic("the server made files despite its empty key") }
+}
+
 // Starts the server, and waits until it says that it's ready.
 fn start() -> exec.Child {
-  program = settings.program("PROGRAM") else panic("PROGRAM isn't set")
-  options = exec.Start { output: :pipe, error: :inherit, overrides: exec.any_environment() }
-  :started(server) = exec.start(program, options) else panic("the server didn't start")
+  options = exec.Start { ..with_key(key), output: :pipe, error: :inherit }
+  :started(server) = exec.start(program(), options) else panic("the server didn't start")
   if Exec.stream(server, :output)?.next() is none { panic("the server didn't start") }
   server
 }
 
 fn main() {
   url = settings.url("URL") else panic("URL isn't set")
-  var api = web.Client { site: web.site(url) }, server = start()
-  login = Login { name: "sue", password: "a long password" }
-  token = api.post_json<Joined>("/join", json.encode(login)).token
-  api.auth = web.bearer_from_secret(copy token, url)
+  check_empty_key()
+  var server = start(), api = sign_up(url, "sue")
+  api.headers.push(("supervisor-key", key))
 
   teams = List.filled_by(10, i => "{i}".pad_start(30, 'x'))
   setup = Setup { name: longest_name(0), teams, selling_days: 60, stall_hours: 96 }
   id = api.post_json<District>("/districts", json.encode(setup)).id
+  fill_class(api, url, id)
   town = largest_town()
   for body in [bulkiest_json(town), json.encode(town)] {
     _ = api.request("/districts/{id}/town", web.Request { method: "PUT", body: :json(body) })
