@@ -10,7 +10,15 @@ service plays out the day, and teams are scored on the customers who stay.
     tmp/main
 
 It listens on 127.0.0.1:8080, and keeps its data in data/. `HOST`, `PORT` and `DATA` change those,
-and `HOSTS` lists the names that it's called by. Here is a whole game, with curl and Python:
+and `HOSTS` lists the names that it's called by.
+
+**Set `SUPERVISOR_KEY` before others can reach the server.** Without it anyone may set up districts,
+and a few accounts' games can fill its memory. Choose a random key of at least 16 bytes, as by
+`openssl rand -hex 16`, and give it to your supervisors, who send it in a `Supervisor-Key` header to
+set up a district. The server won't start with a shorter or an empty one. The key limits nothing
+else: anyone can still make an account, and those who already have districts keep running them.
+
+Here is a whole game on a server without a key, with curl and Python:
 
 ```sh
 call() { curl -s -X "$2" "127.0.0.1:8080$3" -H "Authorization: Bearer $1" ${4:+--json "$4"}; }
@@ -44,12 +52,13 @@ need. There are also `POST /logout`, `DELETE /me` and `GET /healthz`. An error i
 
 | Route | Who | What |
 |-|-|-|
-| `POST /districts` | anyone | Sets up a district: `name`, `teams` (1 to 10), `selling_days` (1 to 60, default 10), `stall_hours` for each team each day (1 to 96, default 8) and `night_hour` in UTC (default 2) |
+| `POST /districts` | anyone, with the key if there is one | Sets up a district: `name`, `teams` (1 to 10), `selling_days` (1 to 60, default 10), `stall_hours` for each team each day (1 to 96, default 8) and `night_hour` in UTC (default 2) |
 | `GET /districts`, `GET /teams` | anyone | The districts that you supervise, and those that you've joined. Pass the second's `next` as `?from=` for more |
 | `GET …` | players | The setup, `status`, `days_played`, `last_day` and `next_night` |
 | `DELETE …` | supervisor | Deletes the district and all its results |
 | `PUT`, `GET …/town` | supervisor | `corners` (up to 100), `residents` (1,000) and `friendships` (5,000), in up to 7 MB, as in sample/old-market.json |
-| `POST …/promoters` | anyone | Asks to join |
+| `PUT`, `GET`, `DELETE …/class-list` | supervisor | The `names` of those who may ask to join: up to 200, of 1 to 64 bytes. Setting it removes anyone else who is waiting for a team. An empty list closes the district, and deleting it lets anyone ask |
+| `POST …/promoters` | anyone, or those on the class list | Asks to join |
 | `GET …/promoters` | players | Who has asked, and their teams |
 | `PUT …/promoters/:name` | supervisor | Puts them on one `team` |
 | `DELETE …/promoters/:name` | supervisor, or that promoter | Takes them out of the district |
@@ -59,6 +68,9 @@ need. There are also `POST /logout`, `DELETE /me` and `GET /healthz`. An error i
 | `POST …/days/:day` | supervisor | Plays the next day now |
 | `GET …/teams/:team/days`, `…/days/:day` | that team, supervisor | Each day's totals, or one day's crowds, sign-ups, cancellations and word of mouth |
 | `GET …/scores` | players | The teams in order |
+
+A class list goes by names, which nothing confirms. Whoever signs up first with a listed name can ask
+to join, so check who is waiting before you give them a team.
 
 ## The game
 
@@ -100,6 +112,8 @@ A team is never shown a rival's plan or reports, or the town. But it can rightly
   customers.
 - **From people.** A promoter who is moved to another team knows both plans, and the supervisor sees
   the town and every plan and report.
+- **About the class list.** Someone who asks to join learns whether they're left off a list. Players
+  see who is waiting, and so that those names are on any list that there is.
 
 ## What's proved and what's tested
 
@@ -136,26 +150,34 @@ where its game stands: each resident's contract and opinions, and the seed of th
 - The next night is set only as the game starts or a day is played, and is then 1 to 25 hours away.
 - A plan is saved only for one of the district's teams, while there's a selling day left, and only
   if its corners exist and it fits the team's hours.
-- Only the supervisor deletes a district, sets its town, gives someone a team or plays a day before
-  its night. (The nightly job checks on every call that the night has come.) Only a team or the
-  supervisor changes its plan.
+- Only the supervisor deletes a district, sets its town, changes its class list, gives someone a team
+  or plays a day before its night. (The nightly job checks on every call that the night has come.)
+  Only a team or the supervisor changes its plan.
+- While a district has a class list, everyone who is waiting in it has a name that matches one on
+  the list. That names match as they do at login is only tested.
 
 All but the first of those are also checked on every change. They say nothing of rows that were
 saved before the rule was added, or of whether a route saves what it was sent. It's also proved that
-a plan passes its own check whenever its corners exist and it fits the hours.
+a plan passes its own check whenever its corners exist and it fits the hours, and that clearing out
+a district for a new class list removes nobody who has a team, is listed or is in another district.
 
 **Proved of who sees what:**
 - Permission to see or change a team's affairs is given just to the promoters on that team and to
   the supervisor, and permission to run a district just to its supervisor. That looking them up
   misses nobody is only tested.
-- No reply to a GET, and no refusal of one, depends on a rival's plan or reports, on anything about
-  the town but its counts of passersby, or on anything about the market but the day and the scores.
-  The supervisor may see the plans, reports and town, but no more of the market.
+- No reply to a GET, and no refusal of one, depends on a rival's plan or reports, on the class list
+  or whether there is one, on anything about the town but its counts of passersby, or on anything
+  about the market but the day and the scores. The supervisor may see the plans, reports, class list
+  and town, but no more of the market.
 
 That proof is in src/privacy.stet, the only module through which a GET can read a district's data.
 It takes `Town.footfall` as the meaning of "counts of passersby", and it doesn't treat districts'
 setups or their lists of promoters as secret. It says nothing of timing, of the replies to writes,
 or of what a played day puts into a team's own report.
+
+**Proved of the supervisor key:** the comparison accepts exactly the key's bytes. The compiler also
+checks that adding a district takes the permission that `access.founder` gives, and that only
+src/supervisor_key.stet can read the server's copy of the key.
 
 **Checked on every change, and not proved:** the limits of 20 districts and 200 promoters. A
 promoter's seat is stored by district and member, so they can't have two.
@@ -168,6 +190,11 @@ promoter's seat is stored by district and member, so they can't have two.
 - That a team's own reports, and the replies to its writes, don't give away a rival's plan or the
   town. Whole games are played with two plans that do equally well, and have to look the same to the
   rival.
+- That listed names match accounts as they do at login, by comparing the two on every letter that has
+  another case or form, and on random mixtures. That those who are listed may ask, that a name can't
+  be listed twice, and that the replies to writes don't give away who else is listed.
+- That `SUPERVISOR_KEY` is read and required, that a short one stops the server, and that the key
+  reaches no reply, log or file.
 - That each GET sends what's saved, and that only signing up tells whether a name has an account.
 - That the counts of passersby are right, and that a district is hidden from those outside it.
 - That valid requests are accepted, and that each night comes once, through crashes, races and
