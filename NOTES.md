@@ -21,6 +21,12 @@ None.
 11. Only a district's supervisor can see or change its class list.
 12. On a server with a `SUPERVISOR_KEY`, nobody gets a new district without it, and the key is in no
     reply, log or saved data.
+13. In a debrief, each sign-up has exactly one fate, in its own stall's row, and the rows' `stayed`
+    add up to the team's score after that day.
+14. A replay changes nothing that's saved, and the same request always gets the same scores. They
+    never depend on the real game's hidden dice.
+15. A replay's days keep every rule of real ones, with exactly the real stalls except where a change
+    replaces them.
 
 ## Other rules
 - A promoter joins by asking, and sees nothing of the district until the supervisor gives them a
@@ -60,6 +66,13 @@ None.
 - A sign-up `was_recommended` if, by that morning, their opinion of the team was above 0. Each
   friend's remark moves it a step, between -3 and 3, so three warnings undo any amount of praise.
 - Teams with the same score share a rank.
+- Someone who may not see a debrief gets 403 or 404, whatever their `through` and `by`. For anyone
+  else a bad or empty one gets 400, with its name as the `field`.
+- A replay is refused in this order: 400 for a malformed body, 404 or 403, 409 `not_finished`, 400
+  for the first change that doesn't fit the game, and 503 `busy`. A change's `too_many_hours` has no
+  `field`, since a plan's has none.
+- A replay stops if its caller hangs up, and the next may then start. One that has begun is still
+  answered if its district is deleted meanwhile.
 - A member supervises at most 20 districts, and a district has at most 200 promoters, counting those
   who are waiting for a team.
 - Deleting an account deletes the districts that it supervises, even in the middle of a game.
