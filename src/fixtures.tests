@@ -1,9 +1,10 @@
 // Short ways to write towns and stalls in tests. Times are minutes from midnight.
+import random
 import ./clock_time { ClockTime }
 import ./district { Name }
 import ./plan { Offer, Stall }
 import ./street { Stand }
-import ./town { Layout, Resident, Stop, Town }
+import ./town { Layout, Need, Resident, Stop, Town }
 
 // Someone who needs calls, stops at every stall and waits up to five minutes.
 pub fn walker(stops: [(Str, Int)]) -> Resident {
@@ -28,6 +29,32 @@ pub fn stand(
 ) -> Stand {
   (from, to) = (ClockTime { minutes: opens }, ClockTime { minutes: closes })
   Stand { team, stall: Stall { corner, opens: from, closes: to, offer, talk_minutes } }
+}
+
+pub const teams: [Str; 3] = ["red", "blue", "green"]
+const corners: [Str; 2] = ["Pier", "Park"]
+
+// Thirty residents crowd into two hours, so there are ties, lines and changes of team.
+pub fn busy_town(edit rng: random.Rng) -> Town {
+  people = List.filled_by(30, _ => {
+    stops = List.filled_by(rng.below(4), i => (corners[rng.below(2)], 40 * i + rng.below(40)))
+    Resident { ..walker(stops), need: Need.all[rng.below(3)], patience: rng.below(15) }
+  })
+
+  town_of(people, List.filled_by(29, i => (i + 1, rng.below(i + 1))))
+}
+
+pub fn any_stand(edit rng: random.Rng) -> Stand {
+  (opens, talk_minutes) = (rng.below(100), 1 + rng.below(12))
+  closes = opens + talk_minutes + rng.below(60)
+  stand(
+    teams[rng.below(3)],
+    corners[rng.below(2)],
+    opens,
+    closes,
+    talk_minutes,
+    Offer.all[rng.below(4)],
+  )
 }
 
 // Each hour, twins with different needs pass the Park and the Pier. Then a shopper passes the

@@ -1,10 +1,11 @@
 import random
-import ./fixtures { blue_plan, mirrored_plan, mirrored_town, red_plan, stand, town_of, walker }
+import ./fixtures {
+  any_stand, blue_plan, busy_town, mirrored_plan, mirrored_town, red_plan, stand, teams, town_of,
+  walker,
+}
 import ./street { Talk }
 import ./town { Resident }
 import ./word_of_mouth { Remark }
-
-const teams: [Str; 3] = ["red", "blue", "green"]
 
 // Plays a day, and returns each team's report, and what really happened.
 fn play(edit market: Market, town: Town, stands: [Stand]) -> (List<Report>, Day) {
@@ -37,31 +38,6 @@ test "a cancellation says why" {
 
   ended = Contract { team: "red", day: 1, offer: :big_data, talk_minutes, suits }
   expect reason_for(ended, has_switched) == reason
-}
-
-const corners: [Str; 2] = ["Pier", "Park"]
-
-// Thirty residents crowd into two hours, so there are ties, lines and changes of team.
-fn busy_town(edit rng: random.Rng) -> Town {
-  people = List.filled_by(30, _ => {
-    stops = List.filled_by(rng.below(4), i => (corners[rng.below(2)], 40 * i + rng.below(40)))
-    Resident { ..walker(stops), need: Need.all[rng.below(3)], patience: rng.below(15) }
-  })
-
-  town_of(people, List.filled_by(29, i => (i + 1, rng.below(i + 1))))
-}
-
-fn any_stand(edit rng: random.Rng) -> Stand {
-  (opens, talk_minutes) = (rng.below(100), 1 + rng.below(12))
-  closes = opens + talk_minutes + rng.below(60)
-  stand(
-    teams[rng.below(3)],
-    corners[rng.below(2)],
-    opens,
-    closes,
-    talk_minutes,
-    Offer.all[rng.below(4)],
-  )
 }
 
 data Sale { team: Text, day: Int, stall: Stall }
