@@ -17,6 +17,7 @@ pub type Get =
   | team_plan(id: Text, team: Text)
   | history(id: Text, team: Text)
   | day_report(id: Text, team: Text, day: Int)
+  | debrief(id: Text, team: Text, query: http.Later<replies.DebriefQuery>)
   | scores(id: Text)
 
 pub fn reply(caller: SignedIn<Text>, request: http.Request, get: Get) -> http.Response {
@@ -38,6 +39,7 @@ fn reply_to(state: State, caller: SignedIn<Text>, get: Get) -> http.Response {
     :day_report(id, team, day) => {
       http.json_of(200, replies.day_report(state, member, id, team, day))
     }
+    :debrief(id, team, query) => http.json_of(200, replies.debrief(state, member, id, team, query))
     :scores(id) => http.json_of(200, replies.scores(state, member, id))
   }
 }

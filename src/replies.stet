@@ -1,9 +1,11 @@
 // The reply to each GET, as a function of the stored data and the caller.
+import error
 import json { Json }
 import server/http { SignedIn }
 import ./access
 import ./class_list { ClassList }
 import ./customers { Placing, Tally }
+import ./debrief { Debrief, Grouping }
 import ./district { District, Seat, Setup, Status }
 import ./plan { Plan }
 import ./report { Report }
@@ -87,6 +89,27 @@ fn summary(report: Report) -> DaySummary {
 
 pub fn day_report(state: State, member: Str, id: Str, team: Str, day: Int) -> Report {
   state.report(access.team(state, member, id, team), day)
+}
+
+pub data DebriefQuery { through: Size? = none, by: Grouping = :stall }
+pub DebriefQuery is http.Query { null_is_none = false }
+
+// The query is read last, so that others are refused alike whatever they ask for.
+pub fn debrief(
+  state: State,
+  member: Str,
+  id: Str,
+  team: Str,
+  query: http.Later<DebriefQuery>,
+) -> Debrief {
+  reports = state.reports(access.team(state, member, id, team))
+  asked = query.read()
+  through = asked.through else reports.size
+  if through > reports.size {
+    fail error.with_field(error.bad_request("must be 0 to {reports.size}"), "through")
+  }
+
+  Debrief(reports[..through], asked.by)
 }
 
 pub data Scores is Json { days_played: Int, is_final: Bool, teams: List<Placing> }

@@ -10,6 +10,7 @@ pub fn add_routes(edit router: http.Router<Text>) {
   router.write("POST /districts/:id/days/:day", play)
   router.read("GET /districts/:id/teams/:team/days", history)
   router.read("GET /districts/:id/teams/:team/days/:day", show)
+  router.read("GET /districts/:id/teams/:team/debrief", debrief)
   router.read("GET /districts/:id/scores", scores)
   router.background(() => play_nights())
 }
@@ -27,6 +28,16 @@ fn history(caller: SignedIn<Text>, request: Request, id: Str, team: Str) -> Resp
 
 fn show(caller: SignedIn<Text>, request: Request, id: Str, team: Str, day: Int) -> Response {
   privacy.reply(caller, request, :day_report(id, team, day))
+}
+
+fn debrief(
+  caller: SignedIn<Text>,
+  request: Request,
+  id: Str,
+  team: Str,
+  query: http.Later<replies.DebriefQuery>,
+) -> Response {
+  privacy.reply(caller, request, :debrief(id, team, query))
 }
 
 fn scores(caller: SignedIn<Text>, request: Request, id: Str) -> Response {
