@@ -73,6 +73,12 @@ pub fn District.check_playing(self) {
   }
 }
 
+pub fn District.check_finished(self) {
+  if @status is not :finished {
+    fail error.conflict("the game isn't over", code: "not_finished")
+  }
+}
+
 // A promoter's place in a district. They ask for it, and have no team until the supervisor gives
 // them one. `promoter` is their account's name.
 pub data Seat is Json { promoter: Text, team: TeamName? = none }

@@ -16,6 +16,7 @@ import ./routes/class_lists
 import ./routes/towns
 import ./routes/plans
 import ./routes/days
+import ./routes/replays
 import ./state { database }
 import ./supervisor_key
 
@@ -27,6 +28,7 @@ fn add_routes(edit router: http.Router<Text>) {
   towns.add_routes(edit router)
   plans.add_routes(edit router)
   days.add_routes(edit router)
+  replays.add_routes(edit router)
   router.health("/healthz", () => true)
 }
 

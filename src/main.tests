@@ -5,13 +5,14 @@ import server/access_test { Customer }
 import server/request_search
 import server/scenarios {
   Reply, TestClient, anonymous, as_user, becomes_true, checkpoint, count_writes_containing, day,
-  kill, main_host, move_clock, power_loss, run_command, start, wait,
+  kill, main_host, move_clock, power_loss, run_command, start, stored_rows, wait,
 }
 import server/two_worlds
 import ./clock_time { ClockTime }
 import ./district { Seat }
 import ./fixtures
 import ./plan
+import ./replay { Change, Replay, Results }
 import ./street { Stand }
 import ./town
 
@@ -610,6 +611,124 @@ test "a plan that's changed as a day is played counts whole, on that day or the 
   })
 }
 
+const sample_town: [u8] = embed "../sample/old-market.json"
+const steps = fixtures.stand("red", "Campus Steps", 540, 690, 15, :big_data)
+
+// Returns the path of a game in the sample town, where red has a stall on the steps for its first
+// `days_out` days, and blue never makes a plan.
+fn sample_game(sue: TestClient, days_out: Int = 10, days_played: Int = 13) -> Text {
+  setup = `{"name":"Old Market","teams":["red","blue"]}`
+  path = "/districts/{sue.post("/districts", setup).text_at("id")}"
+  _ = sue.put("{path}/town", sample_town.utf8_lossy())
+  _ = sue.post("{path}/start", "")
+  _ = sue.put("{path}/teams/red/plan", plan_of([steps]))
+  for n in 1..=days_played {
+    expect sue.post("{path}/days/{n}", "").status() == 200
+    if n == days_out { _ = sue.put("{path}/teams/red/plan", plan_of([])) }
+  }
+
+  path
+}
+
+fn replay_of(supervisor: TestClient, path: Str, body: Str) -> List<replay.TeamResult> {
+  json.decode<Results>(supervisor.post("{path}/replays", body).body).teams
+}
+
+fn what_if(changes: [(Str, Int, List<Stand>)]) -> Text {
+  json.encode(Replay {
+    changes: changes.map(((team, from_day, stands)) => {
+      Change { team, from_day, stalls: stands.map(it => it.stall) }
+    }),
+  })
+}
+
+test "a replay has luck of its own, is the same each time, and saves nothing" with scenarios {
+  with_server(() => {
+    sue = sign_up("sue")
+    path = sample_game(sue)
+    tables = ["districts", "towns", "plans", "markets", "reports"]
+    saved = tables[..].map(table => stored_rows(table))
+
+    first = replay_of(sue, path, `{}`)
+    (red, blue) = (first[0], first[1])
+    expect red.team == "red" and red.actual == sue.get("{path}/scores").int_at("teams.0.score")
+    expect red.scores.size == 20 and red.scores.min() != red.scores.max()
+    expect 20 <= red.median <= 25 and red.firsts == 20
+    expect blue.team == "blue" and blue.scores == List.filled(20, 0) and blue.firsts == 0
+    expect replay_of(sue, path, `{"runs":5}`)[0].scores == red.scores[..5]
+    expect replay_of(sue, path, `{"dice":1}`)[0].scores != red.scores
+    _ = replay_of(sue, path, what_if([("blue", 1, [steps])]))
+
+    kill()
+    start([])
+    expect replay_of(sue, path, `{"runs":20,"dice":0,"changes":[]}`) == first
+    expect tables[..].map(table => stored_rows(table)) == saved
+  })
+}
+
+test "a replay's changes replace the real stalls, in whatever order they're listed" with scenarios {
+  with_server(() => {
+    sue = sign_up("sue")
+    path = sample_game(sue)
+    shared = replay_of(sue, path, what_if([("blue", 1, [steps])]))
+    expect shared.all(team => 7 <= team.median <= 15) and shared[1].actual == 0
+
+    idle = replay_of(sue, path, what_if([("red", 1, [])]))
+    expect idle.all(team => team.scores == List.filled(20, 0) and team.firsts == 20)
+
+    late = replay_of(sue, path, what_if([("red", 3, [steps]), ("red", 1, [])]))
+    expect late == replay_of(sue, path, what_if([("red", 1, []), ("red", 3, [steps])]))
+    expect late[0].median > 0
+
+    // That district has other hidden dice, too.
+    brief = replay_of(sue, path, what_if([("red", 2, [])]))[0]
+    expect 2 <= brief.median <= 7
+    expect replay_of(sue, sample_game(sue, days_out: 1), `{}`)[0].scores == brief.scores
+  })
+}
+
+test "a replay is for the supervisor of a finished game, and has to fit it" with scenarios {
+  with_server(() => {
+    sue = sign_up("sue")
+    path = sample_game(sue, days_played: 12)
+    (ann, cy) = (recruit(sue, path, "ann", "red"), sign_up("cy"))
+    for early in [path, add_district(sue)] {
+      refused = sue.post("{early}/replays", `{}`)
+      expect refused.status() == 409 and refused.text_at("error") == "not_finished"
+    }
+
+    _ = sue.post("{path}/days/13", "")
+    on_steps = what_if([("red", 1, [steps])])
+    for (body, field) in [
+      (`{"runs":0}`, "runs"),
+      (`{"runs":31}`, "runs"),
+      (`{"dice":-1}`, "dice"),
+      (`{"dice":1000001}`, "dice"),
+      (what_if([("red", 11, [])]), "changes[0].from_day"),
+      (what_if([("green", 1, [])]), "changes[0].team"),
+      (what_if([("red", 2, []), ("red", 2, [])]), "changes[1].from_day"),
+      (on_steps.replace("Campus Steps", "Nowhere"), "changes[0].stalls[0].corner"),
+      (on_steps.replace("11:30", "25:00"), "changes[0].stalls[0].closes"),
+    ] {
+      refused = sue.post("{path}/replays", body)
+      expect refused.status() == 400 and refused.text_at("field") == field
+    }
+
+    too_long = sue.post("{path}/replays", on_steps.replace("11:30", "17:01"))
+    expect too_long.status() == 400 and too_long.text_at("error") == "too_many_hours"
+
+    most = what_if(List.filled_by(20, i => (["red", "blue"][i % 2], i / 2 + 1, List<Stand>())))
+    one_more = most.replace(`"changes":[`, `"changes":[{"team":"red","from_day":1,"stalls":[]},`)
+    expect sue.post("{path}/replays", most).status() == 200
+    expect sue.post("{path}/replays", one_more).text_at("field") == "changes"
+
+    for body in [`{}`, what_if([("green", 1, [])])] {
+      statuses = [ann, cy, anonymous()].map(caller => caller.post("{path}/replays", body).status())
+      expect statuses == [403, 404, 401]
+    }
+  })
+}
+
 fn set_up_customer(name: Str) -> Customer {
   supervisor = sign_up(name)
   setup = two_teams.replace("Old", name).replace(`"blue"`, `"blue",` + json.quote(name))
@@ -621,6 +740,14 @@ fn set_up_customer(name: Str) -> Customer {
   _ = supervisor.post("{path}/start", "")
   _ = promoter.put("{path}/teams/red/plan", station_plan.replace("Station", "{name} Park"))
   _ = supervisor.post("{path}/days/1", "")
+
+  over = "/districts/{supervisor.post("/districts", setup).text_at("id")}"
+  _ = supervisor.put("{over}/town", commuters(name, 1))
+  _ = supervisor.post("{over}/start", "")
+  for n in 1..=5 { _ = supervisor.post("{over}/days/{n}", "") }
+  early = fixtures.stand("red", "Station", 480, 540, 5)
+  changes = what_if([("red", 1, [early, early]), ("blue", 2, [early])])
+  expect supervisor.post("{over}/replays", changes).status() == 200
 
   // The supervisor plays elsewhere, so that GET /teams has something of theirs to show.
   elsewhere = "/districts/{promoter.post("/districts", setup).text_at("id")}"
@@ -651,7 +778,8 @@ test "each route keeps districts apart" with scenarios {
 // This sends thousands of generated requests, and fails if one breaks a rule in state.stet, causes
 // a panic or gets a 500.
 test "no sequence of requests breaks a rule" (seed: request_search.Seed) with scenarios {
-  request_search.run(with_server, seed, set_up_customer)
+  // A replay never saves, so the search needn't wait for one that does.
+  request_search.run(with_server, seed, set_up_customer, except: ["POST /districts/:id/replays"])
 }
 
 // This runs in two worlds, and Ann makes her plan in only one. Then Bo and a guest try every route,
@@ -667,6 +795,7 @@ test "a rival can't tell that a team has made a plan" with scenarios {
     )
 
     _ = bo.post("{path}/days/1", "")
+    _ = bo.post("{path}/replays", `{}`)
   })
 }
 
@@ -687,6 +816,7 @@ test "a promoter can't tell who else has an account, or plays in another distric
     _ = ann.put("{other}/town", commuters("Lee", 1))
     _ = ann.put("{other}/teams/red/plan", `{"stalls":[]}`)
     for step in ["start", "days/1"] { _ = ann.post("{other}/{step}", "") }
+    _ = ann.post("{other}/replays", `{}`)
   })
 }
 
@@ -704,7 +834,10 @@ test "nobody but the supervisor can tell who else is on the class list" with sce
     )
 
     _ = ann.put("{path}/teams/red/plan", station_plan)
-    for outsider in [ann, cy] { _ = outsider.post("{path}/days/1", "") }
+    for outsider in [ann, cy] {
+      _ = outsider.post("{path}/days/1", "")
+      _ = outsider.post("{path}/replays", `{}`)
+    }
   })
 }
 
@@ -734,6 +867,7 @@ test "after a whole game, a rival can't tell which of two plans a team played" w
     for n in 1..=5 { expect sue.post("{path}/days/{n}", "").status() == 200 }
     expect bo.get("{path}/teams/blue/days/2").int_at("tally.ever_signed_up") > 0
     expect bo.get("{path}/scores").text_at("teams.0.team") == "red"
+    expect bo.post("{path}/replays", `{}`).status() == 403
   })
 }
 
@@ -758,6 +892,7 @@ test "a promoter can't tell what the residents are like, or who their friends ar
     _ = sue.post("{path}/start", "")
     _ = ann.put("{path}/teams/red/plan", station_plan)
     _ = ann.post("{path}/days/1", "")
+    _ = ann.post("{path}/replays", `{}`)
 
     // She would rightly learn about anyone who passed her stall.
     _ = ann.put("{path}/teams/red/plan", station_plan.replace("Station", "Lee Park"))

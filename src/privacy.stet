@@ -2,6 +2,8 @@
 // no other module read the store outside a change.
 import error
 import server/http { SignedIn }
+import ./access
+import ./replay { RealGame }
 import ./replies
 import ./state { database, State }
 
@@ -66,4 +68,13 @@ pub fn secrets_change_no_reply(
 
   (first, second) = (outcome_of(one, caller, get), outcome_of(other, caller, get))
   proof_only(if one.looks_like(other, caller.id) { identical(first, second) })
+}
+
+// A replay is a POST, but it only reads, and this is all that it reads.
+pub fn game_to_replay(caller: SignedIn<Text>, request: http.Request, id: Str) -> RealGame {
+  database.read(request, state => game_for(state, caller.id, id))
+}
+
+fn game_for(state: State, member: Str, id: Str) -> RealGame {
+  state.finished_game(access.supervisor(state, member, id))
 }

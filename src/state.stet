@@ -13,6 +13,7 @@ import ./customers { Contract, Placing }
 import ./district { District, Seat, Setup, TeamName }
 import ./market { Market }
 import ./plan { Plan, Stall }
+import ./replay { RealGame, RealTeam }
 import ./report { Played, Report }
 import ./street { Stand }
 import ./town { Footfall, Layout, Resident, Town }

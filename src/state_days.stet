@@ -83,6 +83,24 @@ pub fn State.reports(self, by: Team) -> List<Report> {
   days.map(day => @reports.get((by.district, by.name, day))).filter_map(it => it)
 }
 
+// A plan is gone once it's replaced, so each day's stalls are taken from that day's reports.
+pub fn State.finished_game(self, by: Supervisor) -> RealGame {
+  row = @district_of(by.district)
+  row.check_finished()
+  final = @market_of(by.district)
+  teams = row.setup.teams.map(name => {
+    days = List.filled_by(row.setup.selling_days, i => @stalls_out(by.district, name, i + 1))
+    RealTeam { name, score: final.tally(name).score, days }
+  })
+
+  RealGame { setup: row.setup, town: @town_of(by.district), teams }
+}
+
+fn State.stalls_out(self, id: Str, team: Str, day: Int) -> List<Stall> {
+  @reports.read((id, team, day), report => report.stalls.map(it => it.stall))
+    else panic("every team has a report of each day that was played")
+}
+
 pub fn State.ranking(self, by: Player) -> List<Placing> {
   claim if @districts.row(by.district) is some(row) {
     is_permutation(result.map(placing => placing.team), row.setup.teams)
