@@ -50,7 +50,9 @@ fn main() {
 
   // Check the settings first, since opening the data may upgrade it, and that can't be undone.
   http_config.validate(host)
-  with saved_state.Store = database.open(), settings.Given = settings.give(key) {
+  with saved_state.Store = database.open(),
+      settings.Given = settings.give(key),
+      replays.Turn = replays.one_at_a_time() {
     // Up to four cores serve requests. They share what's provided above, and each has its own
     // copy of anything that's created inside this call.
     cores.each(config.core_count(port), _ => {

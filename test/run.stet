@@ -1,9 +1,11 @@
-// Plays the largest game that the limits allow on the built server, and kills it halfway. It's
-// given the program's path in PROGRAM, a free port in PORT, and its address in URL.
+// Plays the largest game that the limits allow on the built server, kills it halfway, and then
+// debriefs and replays it. It's given the program's path in PROGRAM, a free port in PORT, and its
+// address in URL.
 import exec
 import io
 import json { Json }
 import settings
+import tasks
 import unix
 import web
 
@@ -33,6 +35,13 @@ data Placing { team: Text, score: Int }
 data Scores is Json { is_final: Bool, teams: List<Placing> }
 data Day { sign_ups: Int, cancellations: Int }
 data History is Json { days: List<Day> }
+data Row { sign_ups: Int, stayed: Int }
+data Debrief is Json { rows: List<Row> }
+
+data Change { team: Text, from_day: Int, stalls: List<Stall> }
+data Replay is Json { runs: Int, changes: List<Change> }
+data TeamResult { team: Text, actual: Int, scores: List<Int> }
+data Results is Json { teams: List<TeamResult> }
 
 fn longest_name(number: Int) -> Text { "{number}".pad_start(60, 'x') }
 
@@ -107,6 +116,96 @@ fn sign_up(url: Url, name: Str) -> web.Client {
   api
 }
 
+// Returns the reply's status, and its error if it's a refusal, as in "503 busy".
+fn call(api: web.Client, method: Str, path: Url, body: Str = `{}`) -> Text {
+  :response(reply) =
+    api.send(path, web.Request { method, body: :json(body) }) else panic("there was no reply")
+  if reply.ok() { "{reply.status}" } else { "{reply.status} {reply.json().at("error").text()}" }
+}
+
+// Returns the id of a small game that has one selling day.
+fn small_game(api: web.Client, days_played: Int) -> Text {
+  setup = Setup { name: "Small", teams: ["red"], selling_days: 1, stall_hours: 96 }
+  id = api.post_json<District>("/districts", json.encode(setup)).id
+  whole = largest_town()
+  town = Town { ..whole, residents: copy whole.residents[..10], friendships: [] }
+  _ = call(api, "PUT", "/districts/{id}/town", json.encode(town))
+  _ = call(api, "POST", "/districts/{id}/start")
+  for day in 1..=days_played { _ = call(api, "POST", "/districts/{id}/days/{day}") }
+  id
+}
+
+// It has the most changes, and every letter of its names is escaped.
+fn largest_replay(scores: Scores, runs: Int) -> Text {
+  changes = List.filled_by(20, i => {
+    Change { team: scores.teams[i % 10].team, from_day: 1 + i, stalls: largest_plan().stalls }
+  })
+
+  json.pretty(json.encode(Replay { runs, changes }), "    ").replace("x", `\u0078`)
+}
+
+// Tom supervises a game that's over, and one that Ann is playing in.
+data Others { tom: web.Client, ann: web.Client, over: Text, playing: Text }
+
+fn others_at(url: Url) -> Others {
+  var tom = sign_up(url, "tom")
+  tom.headers.push(("supervisor-key", key))
+  (over, playing, ann) = (small_game(tom, 4), small_game(tom, 0), sign_up(url, "ann"))
+  _ = call(ann, "POST", "/districts/{playing}/promoters")
+  _ = call(tom, "PUT", "/districts/{playing}/promoters/ann", `{"team":"red"}`)
+  Others { tom, ann, over, playing }
+}
+
+fn Others.ask_for_replay(self, body: Str = `{}`) -> Text {
+  call(@tom, "POST", "/districts/{@over}/replays", body)
+}
+
+// A scene can't show this, since there a replay takes no time.
+fn Others.carry_on_during_replay(self) {
+  _ = tasks.sleep(1s)
+  began = Clock.monotonic()
+  replies = [
+    call(@ann, "PUT", "/districts/{@playing}/teams/red/plan", json.encode(largest_plan())),
+    call(@tom, "POST", "/districts/{@playing}/days/1"),
+    call(@ann, "POST", "/districts/{@over}/replays"),
+    call(@tom, "POST", "/districts/{@playing}/replays"),
+    @ask_for_replay(`{"changes":[{"team":"blue","from_day":1,"stalls":[]}]}`),
+  ].join(", ")
+
+  if Clock.monotonic() - began > 1s { panic("the replay held up other requests") }
+  if replies != "200, 200, 404 not_found, 409 not_finished, 400 bad_request" {
+    panic("during the replay, others got {replies}")
+  }
+
+  // These are enough to reach every core.
+  if tasks.map_index(16, _ => @ask_for_replay()).any(reply => reply != "503 busy") {
+    panic("a second replay wasn't refused")
+  }
+}
+
+fn check_largest_replay(sue: web.Client, others: Others, id: Str, scores: Scores) {
+  runs = Env.get("REPLAY_RUNS")?.to_int() else 10  // slow/largest-replay.sh asks for all 30.
+  body = largest_replay(scores, runs)
+  post = web.Request { method: "POST", body: :json(body), timeout: 10m }
+  (results, _) = tasks.all(
+    () => sue.request("/districts/{id}/replays", post).parse_json<Results>().teams,
+    () => others.carry_on_during_replay(),
+  )
+
+  for Placing { team, score } in scores.teams {
+    if not results.any(it => it.team == team and it.actual == score and it.scores.size == runs) {
+      panic("the replay has left out a team")
+    }
+  }
+
+  if others.ask_for_replay() != "200" { panic("the server is still busy") }
+
+  impatient = web.Request { method: "POST", body: :json(`{"runs":30}`), timeout: 1s }
+  _ = sue.send("/districts/{id}/replays", impatient)
+  _ = tasks.sleep(2s)
+  if others.ask_for_replay() != "200" { panic("a replay went on after its caller had hung up") }
+}
+
 const key = "corners-and-word-2027"
 
 fn program() -> exec.Command { settings.program("PROGRAM") else panic("PROGRAM isn't set") }
@@ -175,8 +274,15 @@ fn main() {
     if days.size != 63 or days.sum(day => day.sign_ups - day.cancellations) != score {
       panic("the reports don't add up to the score")
     }
+
+    rows = api.get_json<Debrief>("/districts/{id}/teams/{team}/debrief").rows
+    if rows.sum(row => row.stayed) != score
+        or rows.sum(row => row.sign_ups) != days.sum(day => day.sign_ups) {
+      panic("the debrief doesn't add up to the reports")
+    }
   }
 
+  check_largest_replay(api, others_at(url), id, scores)
   _ = api.request("/districts/{id}", web.Request { method: "DELETE" })
 
   // On Windows, :term is a kill.
