@@ -78,3 +78,18 @@ pub fn game_to_replay(caller: SignedIn<Text>, request: http.Request, id: Str) ->
 fn game_for(state: State, member: Str, id: Str) -> RealGame {
   state.finished_game(access.supervisor(state, member, id))
 }
+
+// So the real game's hidden dice, like every other secret, change nothing that a replay is given.
+pub fn secrets_change_no_replay(one: State, other: State, member: Str, id: Str) -> ProofOnly<Bool>
+    fails nothing {
+  claim result
+
+  (first, second) = (game_or_refusal(one, member, id), game_or_refusal(other, member, id))
+  proof_only(if one.looks_like(other, member) { identical(first, second) })
+}
+
+type Lookup = found(RealGame) | refused(error.Error)
+
+fn game_or_refusal(state: State, member: Str, id: Str) -> Lookup {
+  :found(game_for(state, member, id) catch refusal { return :refused(refusal) })
+}

@@ -14,6 +14,13 @@ pub data RealTeam { name: Text, score: Int, days: List<List<Stall>> }
 // order.
 pub data RealGame { setup: Setup, town: Town, teams: List<RealTeam> }
 
+// As every setup does.
+spec fn RealGame.has_each_team_once(self) -> Bool {
+  every i in 0..@teams.size {
+    every j in 0..i { @teams[i].name != @teams[j].name }
+  }
+}
+
 const max_runs = 30
 
 pub type Runs = Int where 1 <= it <= max_runs
@@ -56,8 +63,21 @@ fn Change.check(self, game: RealGame, earlier: [Change]) {
   Plan { stalls: @stalls }.check(game.town, game.setup.stall_hours)
 }
 
+spec fn Change.has_begun(self, team: Str, day: Int) -> Bool { @team == team and @from_day <= day }
+
 // `day` is a selling day.
 fn Replay.stalls_for(self, team: RealTeam, day: Int) -> List<Stall> {
+  // They're the real stalls until the team's first change, and then those of its latest.
+  claim if @changes.any(change => change.has_begun(team.name, day)) {
+    any latest in @changes {
+      latest.has_begun(team.name, day) and result == latest.stalls and every other in @changes {
+        if other.has_begun(team.name, day) { other.from_day <= latest.from_day }
+      }
+    }
+  } else {
+    result == team.days[day - 1]
+  }
+
   begun = @changes.filter(change => change.team == team.name and change.from_day <= day)
   match begun.max_by(change => change.from_day) {
     some(latest) => latest.stalls
@@ -66,9 +86,28 @@ fn Replay.stalls_for(self, team: RealTeam, day: Int) -> List<Stall> {
 }
 
 fn Replay.stands_on(self, game: RealGame, day: Int) -> List<Stand> {
+  claim if day > game.setup.selling_days { result.is_empty() }
+  claim every stand in result { game.teams.any(team => team.name == stand.team) }
+  claim if day <= game.setup.selling_days and game.has_each_team_once() {
+    every team in game.teams {
+      street.stalls_of(result, team.name) == @stalls_for(team, day)
+    }
+  }
+
   var stands = List<Stand>()
   if not game.setup.sells_after(day - 1) { return stands }
-  for team in game.teams {
+  for done, team in game.teams {
+    invariant every stand in stands {
+      any i in 0..done { game.teams[i].name == stand.team }
+    }
+
+    invariant if game.has_each_team_once() {
+      every i in 0..game.teams.size {
+        own = street.stalls_of(stands, game.teams[i].name)
+        if i < done { own == @stalls_for(game.teams[i], day) } else { own.size == 0 }
+      }
+    }
+
     stands += @stalls_for(team, day).map(stall => Stand { team: team.name, stall })
   }
 
@@ -78,11 +117,33 @@ fn Replay.stands_on(self, game: RealGame, day: Int) -> List<Stand> {
 // `run` counts from 0. Its seed doesn't depend on how many runs were asked for.
 fn seed_for(dice: Dice, run: Size) -> Int { dice * max_runs + run }
 
+pub proof fn each_run_has_its_own_seed(dice: Dice, run: Size, other_dice: Dice, other_run: Size) {
+  require run < 30 and other_run < 30
+  claim (seed_for(dice, run) == seed_for(other_dice, other_run))
+    == (dice == other_dice and run == other_run)
+}
+
 // Returns each team's final score.
 fn Replay.play_run(self, game: RealGame, run: Size) -> List<Int> {
+  final = @play_days(game, run)
+  game.teams.map(team => final.tally(team.name).score)
+}
+
+fn Replay.play_days(self, game: RealGame, run: Size) -> Market {
+  // It plays every day as a real one is played, in the game's own town and with that day's stands.
+  claim result.days_played == game.setup.selling_days + 3
+  claim before Market.play_day(market, place, stands) {
+    identical(place, game.town) and stands == @stands_on(game, market.days_played + 1)
+  }
+
   var market = Market(game.town, seed_for(@dice, run))
-  for day in 1..=game.setup.last_day() { _ = market.play_day(game.town, @stands_on(game, day)) }
-  game.teams.map(team => market.tally(team.name).score)
+  for played in 0..game.setup.last_day() {
+    invariant market.days_played == played
+
+    _ = market.play_day(game.town, @stands_on(game, played + 1))
+  }
+
+  market
 }
 
 pub data TeamResult { team: Text, actual: Int, scores: List<Int>, median: Int, firsts: Int }

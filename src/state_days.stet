@@ -85,6 +85,23 @@ pub fn State.reports(self, by: Team) -> List<Report> {
 
 // A plan is gone once it's replaced, so each day's stalls are taken from that day's reports.
 pub fn State.finished_game(self, by: Supervisor) -> RealGame {
+  claim if succeeds {
+    @districts.row(by.district) is some(row)
+      and row.status is :finished
+      and result.setup == row.setup
+      and result.teams.map(team => team.name) == row.setup.teams
+      and identical(@towns.row(by.district), some(result.town))
+  }
+
+  claim if succeeds {
+    every team in result.teams {
+      team.days.size == result.setup.selling_days and every i, stalls in team.days {
+        @reports.row((by.district, team.name, i + 1)) is some(report)
+          and stalls == report.stalls.map(it => it.stall)
+      }
+    }
+  }
+
   row = @district_of(by.district)
   row.check_finished()
   final = @market_of(by.district)
