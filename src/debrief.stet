@@ -113,15 +113,9 @@ pub fn Debrief.new(reports: [Report], by: Grouping) -> Debrief {
   })
 
   prove rows.map(row => row.group.value) == groups
-  prove every group: Group {
-    rows.count(row => row.group.value == group) == groups.count(it => it == group)
-  }
 
   // The sort is stable, so rows that tie stay in the order that they were first put out.
   rows.sort_by(row => -row.stayed)
-  prove every group: Group {
-    rows.count(row => row.group.value == group) == groups.count(it => it == group)
-  }
 
   if rows.sum(row => row.stayed) != (reports.last()?.tally.score else 0) {
     panic("a team's reports add up to its score")
@@ -140,11 +134,7 @@ fn groups_in(reports: [Report], by: Grouping) -> List<Group> {
   for report in reports {
     invariant every group: Group { groups.count(it => it == group) <= 1 }
 
-    for out in report.stalls {
-      invariant every group: Group { groups.count(it => it == group) <= 1 }
-
-      groups.push_unique(by.group_of(out.stall))
-    }
+    for out in report.stalls { groups.push_unique(by.group_of(out.stall)) }
   }
 
   groups

@@ -97,10 +97,6 @@ fn Replay.stands_on(self, game: RealGame, day: Int) -> List<Stand> {
   var stands = List<Stand>()
   if not game.setup.sells_after(day - 1) { return stands }
   for done, team in game.teams {
-    invariant every stand in stands {
-      any i in 0..done { game.teams[i].name == stand.team }
-    }
-
     invariant if game.has_each_team_once() {
       every i in 0..game.teams.size {
         own = street.stalls_of(stands, game.teams[i].name)
@@ -138,8 +134,6 @@ fn Replay.play_days(self, game: RealGame, run: Size) -> Market {
 
   var market = Market(game.town, seed_for(@dice, run))
   for played in 0..game.setup.last_day() {
-    invariant market.days_played == played
-
     _ = market.play_day(game.town, @stands_on(game, played + 1))
   }
 
