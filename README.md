@@ -42,6 +42,11 @@ call $ann PUT $d/teams/red/plan '{"stalls":[{"corner":"Campus Steps","opens":"09
 for day in $(seq 13); do call $sue POST $d/days/$day > /dev/null; done
 call $ann GET $d/teams/red/days/1
 call $ann GET $d/scores
+
+# What kept red's customers? Was it luck, and what if red had stopped after three days?
+call $ann GET "$d/teams/red/debrief?by=offer"
+call $sue POST $d/replays '{"runs":5}'
+call $sue POST $d/replays '{"runs":5,"changes":[{"team":"red","from_day":4,"stalls":[]}]}'
 ```
 
 ## Routes
@@ -67,7 +72,9 @@ need. There are also `POST /logout`, `DELETE /me` and `GET /healthz`. An error i
 | `PUT`, `GET …/teams/:team/plan` | that team, supervisor | Up to 4 `stalls`, each with a `corner`, `opens`, `closes`, `offer` and `talk_minutes` (1 to 60). It stands until it's changed |
 | `POST …/days/:day` | supervisor | Plays the next day now |
 | `GET …/teams/:team/days`, `…/days/:day` | that team, supervisor | Each day's totals, or one day's crowds, sign-ups, cancellations and word of mouth |
+| `GET …/teams/:team/debrief` | that team, supervisor | What came of each stall's sign-ups, `?through=` a day and grouped `?by=` `stall`, `corner`, `offer` or `talk_minutes` |
 | `GET …/scores` | players | The teams in order |
+| `POST …/replays` | supervisor | Plays a finished game again: `runs` (1 to 30, default 20), `dice` (0 to 1,000,000, default 0) and up to 20 `changes` |
 
 A class list goes by names, which nothing confirms. Whoever signs up first with a listed name can ask
 to join, so check who is waiting before you give them a team.
@@ -91,6 +98,52 @@ A resident has a `route` of up to 12 stops and a `need`: `calls`, `data` or `fam
   friend's chance of stopping by 15 points, and of signing up by 10.
 - **Score.** A customer counts from three days after they signed, for as long as they remain. The
   game ends with three days without stalls, so every customer has had time to stay or go.
+
+## Reading a debrief
+
+```json
+{"through":13,"rows":[{"offer":"big_data","minutes_open":1500,"passed":240,"missed":3,"talks":32,
+  "sign_ups":27,"returning":3,"recommended":12,"stayed":20,"too_new":0,
+  "left":{"switched":0,"wrong_offer":1,"rushed":0,"drifted_away":6}}]}
+```
+
+A debrief adds up a team's reports from day 1 to `through`, as things stood after that day. By
+default that's the last day played, and each different stall has a row. With another `by`, stalls
+that agree in that one field share a row. The rows that kept most come first, and those that tie are
+in the order that they were first put out.
+
+Go by `stayed`, and not by `sign_ups`: the rows' `stayed` add up to the team's score. Every other
+sign-up is `too_new` to count yet, or is under `left` with its reason. Many `wrong_offer` mean that a
+stall sold people what they didn't need, and many `rushed` that its talks were too short. Compare
+`minutes_open` too, since a stall that was out for longer had more chances.
+
+A cancellation is in the row that made that sign-up, however the plan has changed since. Someone who
+rejoins is a new sign-up, counted under `returning`, and their earlier one remains under `left`.
+
+## Reading a replay
+
+```json
+{"teams":[{"team":"red","actual":20,"scores":[20,22,16,23,22],"median":22,"firsts":5},
+  {"team":"blue","actual":0,"scores":[0,0,0,0,0],"median":0,"firsts":0}]}
+```
+
+Each run starts with no customers or opinions, and plays every day with the stalls that the teams
+really had, but with other luck. `actual` is a team's real score, and `scores` are its final scores
+run by run. `median` is the middle one, or the lower of two, and `firsts` counts the runs in which
+nobody scored more, so a tie counts for both teams.
+
+The spread of `scores` is what luck alone does. A team whose `actual` is well above its `median` was
+lucky. One that's first in nearly every run had the better plan, and teams that share the firsts
+were too close to call.
+
+A change asks "what if". `{"team":"red","from_day":4,"stalls":[…]}` gives red those stalls on every
+selling day from day 4 until its next change, and they're checked as a plan is. Compare its medians
+with those of a replay without it, and not single runs, since other stalls also change the luck. The
+other teams keep their real stalls, and don't react.
+
+A replay saves nothing. The same request always gets the same scores, so change `dice` for new ones.
+The server works on one replay at a time, and answers another with 503 `busy`. The largest takes about
+a minute, so let any proxy in front of the server wait that long. One is cut off after ten minutes.
 
 ## What a team can work out
 
@@ -161,6 +214,27 @@ saved before the rule was added, or of whether a route saves what it was sent. I
 a plan passes its own check whenever its corners exist and it fits the hours, and that clearing out
 a district for a new class list removes nobody who has a team, is listed or is in another district.
 
+**Proved of a debrief,** for any reports:
+- Each stall that was out has exactly one row, which it shares with just those that agree in the
+  field that was asked for. The rows go by most `stayed`.
+- A row counts just the sign-ups that its stalls made, and each has exactly one fate. It's under
+  `left` if the reports cancel that resident's sign-up of that day. Otherwise it has `stayed` if it's
+  three days old, and is `too_new` if not.
+
+That the rows' `stayed` add up to the score in that day's report is checked on every call.
+
+**Proved of a replay:**
+- It's given the finished game's own setup and town, and the stalls in each selling day's reports.
+  Nothing that it's given depends on the real game's hidden dice.
+- A run plays every day once, in that town, by the function that plays real days. So it keeps the
+  rules above on contracts, talks and scores.
+- On a selling day each team has exactly its real stalls, or those of its latest change that has
+  begun. Nobody else has any, and after the selling days there are none.
+- Each run's number, with each `dice`, has a seed of its own.
+
+The compiler also checks that the route can't save anything, and that the runs use nothing but the
+game and the request, so the same request gets the same scores.
+
 **Proved of who sees what:**
 - Permission to see or change a team's affairs is given just to the promoters on that team and to
   the supervisor, and permission to run a district just to its supervisor. That looking them up
@@ -195,9 +269,17 @@ promoter's seat is stored by district and member, so they can't have two.
   be listed twice, and that the replies to writes don't give away who else is listed.
 - That `SUPERVISOR_KEY` is read and required, that a short one stops the server, and that the key
   reaches no reply, log or file.
+- The rest of a debrief: its other totals, which reason a cancellation is under, the order of rows
+  that tie, and that it covers the days that were asked for. Random games compare its fates with the
+  residents' own contracts.
+- That a replay's changes are checked, that a run starts afresh from its own seed, and that the
+  scores, medians and firsts are those of its runs.
+- That only one replay runs at a time, and that other requests are answered and a supervisor can play
+  a day meanwhile. No test has a night fall during one.
 - That each GET sends what's saved, and that only signing up tells whether a name has an account.
 - That the counts of passersby are right, and that a district is hidden from those outside it.
 - That valid requests are accepted, and that each night comes once, through crashes, races and
   outages.
 
-The largest game is played on the built server, where a day takes about 30 ms.
+The largest game is played on the built server, where a day takes about 30 ms. It's then debriefed,
+and replayed with 10 runs. slow/largest-replay.sh does the same with all 30.
