@@ -225,7 +225,7 @@ That the rows' `stayed` add up to the score in that day's report is checked on e
 
 **Proved of a replay:**
 - It's given the finished game's own setup and town, and the stalls in each selling day's reports.
-  Nothing that it's given depends on the real game's hidden dice.
+  Of the real market it's given only the final scores, and so never the hidden dice.
 - A run plays every day once, in that town, by the function that plays real days. So it keeps the
   rules above on contracts, talks and scores.
 - On a selling day each team has exactly its real stalls, or those of its latest change that has
