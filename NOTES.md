@@ -1,7 +1,11 @@
 # Notes
 
 ## Open questions
-None.
+- Should a promoter who has a team be able to take a district over? The handover's ticket lets the
+  successor be anyone that `GET …/promoters` lists, and keeps each team's promoters as they were.
+  But someone who supervised from a team would see its rivals' plans and the town, and could play a
+  day early, against rules 7 and 9. So that handover gets 409 `successor_on_team`, and they have to
+  leave and ask again first. The other way would be to take them off their team as they take over.
 
 ## What must always hold
 1. A resident signs up only at a stall that they pass while it's open.
@@ -19,7 +23,7 @@ None.
 10. While a district has a class list, everyone who is waiting in it is on the list, even if they
     asked just as it was set.
 11. Only a district's supervisor can see or change its class list.
-12. On a server with a `SUPERVISOR_KEY`, nobody gets a new district without it, and the key is in no
+12. On a server with a `SUPERVISOR_KEY`, nobody sets up a district without it, and the key is in no
     reply, log or saved data.
 13. In a debrief, each sign-up has exactly one fate, in its own stall's row, and the rows' `stayed`
     add up to the team's score after that day.
@@ -27,6 +31,9 @@ None.
     never depend on the real game's hidden dice.
 15. A replay's days keep every rule of real ones, with exactly the real stalls except where a change
     replaces them.
+16. A district always has exactly one supervisor, and only they can hand it over, even when two
+    handovers are sent at once.
+17. A handover changes no result, and moves no night.
 
 ## Other rules
 - A promoter joins by asking, and sees nothing of the district until the supervisor gives them a
@@ -38,8 +45,9 @@ None.
 - Listed names match accounts as they do at login, and one that matches an earlier one gets 400. A
   name needn't have an account, and no reply about the list tells whether it has.
 - A list can be set at any status, and goes with its district. A district starts without one.
-- Only setting up a district needs the supervisor key, so changing it takes no district away. A
-  missing key and a wrong one get the same 403 `supervisor_key`, after any 401 or 400.
+- Only setting up a district needs the supervisor key, so changing it takes no district away, and
+  someone without it can be handed one. A missing key and a wrong one get the same 403
+  `supervisor_key`, after any 401 or 400.
 - HTTP drops spaces at the ends of a header, so nobody can send a key that starts or ends with one.
   A request with two `Supervisor-Key` headers gets 400, if the server has a key.
 - A promoter may play in several districts, since each is a game of its own.
@@ -73,6 +81,13 @@ None.
   `field`, since a plan's has none.
 - A replay stops if its caller hangs up, and the next may then start. One that has begun is still
   answered if its district is deleted meanwhile.
-- A member supervises at most 20 districts, and a district has at most 200 promoters, counting those
-  who are waiting for a team.
+- A district can be handed over at any status, to someone who is waiting in it. They stop waiting,
+  and the former supervisor is outside it, though a replay that they've begun is still answered.
+- A handover is refused in this order: 400 for a malformed body, 404 or 403 for the caller, one and
+  the same 404 for any name that isn't among the promoters, 409 `successor_on_team`, and 409
+  `successor_full`.
+- A former supervisor who repeats a write with its `Idempotency-Key` gets its first reply, as a
+  removed promoter does. Nothing is done again.
+- A member supervises at most 20 districts, counting those that they were handed, and a district has
+  at most 200 promoters, counting those who are waiting for a team.
 - Deleting an account deletes the districts that it supervises, even in the middle of a game.
