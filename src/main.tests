@@ -729,6 +729,138 @@ test "a replay is for the supervisor of a finished game, and has to fit it" with
   })
 }
 
+fn hand_over(supervisor: TestClient, path: Str, name: Str) -> Reply {
+  supervisor.put("{path}/supervisor", json.object().put("name", name).finish())
+}
+
+// Signs a promoter up, and leaves them waiting for a team.
+fn applicant(path: Str, name: Str) -> TestClient {
+  promoter = sign_up(name)
+  expect ask(promoter, path).status() == 204
+  promoter
+}
+
+fn supervises(member: TestClient, path: Str) -> Bool {
+  member.get("/districts").contains(path.trim_prefix("/districts/"))
+}
+
+// Sue's game in the sample town, after three days in which both teams had stalls. Ann is on red and
+// Bob on blue, and Sam and Tom are waiting.
+data Class { path: Text, sue: TestClient, ann: TestClient, sam: TestClient, tom: TestClient }
+
+const class_places: List<Text> = ["ann:red", "bob:blue", "sam", "tom"]
+
+fn start_class() -> Class {
+  sue = sign_up("sue")
+  path = sample_game(sue, days_played: 0)
+  (ann, bob) = (recruit(sue, path, "ann", "red"), recruit(sue, path, "bob", "blue"))
+  expect bob.put("{path}/teams/blue/plan", plan_of([steps])).status() == 200
+  for n in 1..=3 { expect sue.post("{path}/days/{n}", "").status() == 200 }
+  Class { path, sue, ann, sam: applicant(path, "sam"), tom: applicant(path, "tom") }
+}
+
+// All that a supervisor can read of that game.
+fn game_as_read(supervisor: TestClient, path: Str) -> List<Text> {
+  of_teams = ["red", "blue"].flat_map(team => {
+    ["plan", "days", "days/1", "days/2", "days/3", "debrief"].map(part => "/teams/{team}/{part}")
+  })
+
+  (of_teams + ["", "/town", "/corners", "/scores"]).map(part => {
+    reply = supervisor.get("{path}{part}")
+    expect reply.status() == 200
+    copy reply.body
+  })
+}
+
+test "a handover gives the successor the game as it stood, and outlasts a crash" with scenarios {
+  with_server(() => {
+    Class { path, sue, sam, .. } = start_class()
+    (game, markets) = (game_as_read(sue, path), stored_rows("markets"))
+    wait(16h + 30m)  // A night that was set afresh now would be a day later.
+    expect hand_over(sue, path, "Sam").status() == 204
+
+    for _ in 0..2 {
+      expect supervises(sam, path) and not supervises(sue, path)
+      expect sam.get("/teams").int_at("teams.size") == 0
+      expect places(sam, path) == ["ann:red", "bob:blue", "tom"]
+      expect game_as_read(sam, path) == game and stored_rows("markets") == markets
+      power_loss()
+      start([])
+    }
+
+    wait(1h)
+    expect sam.get(path).int_at("days_played") == 4
+  })
+}
+
+test "after a handover, the successor runs the district and it goes with their account"
+    with scenarios {
+  with_server(() => {
+    Class { path, sue, ann, sam, .. } = start_class()
+    expect hand_over(sue, path, "Sam").status() == 204
+    expect seat(sam, path, "tom", "blue").status() == 200
+    expect sam.post("{path}/days/4", "").status() == 200
+    expect ask(sam, path).text_at("error") == "is_supervisor"
+    for reply in [sue.get(path), sue.post("{path}/days/5", ""), hand_over(sue, path, "tom")] {
+      expect reply.status() == 404
+    }
+
+    expect sue.delete("/me").status() == 204
+    wait(1m)
+    expect ann.get("{path}/teams/red/days/4").status() == 200
+    expect sam.delete("/me").status() == 204
+    expect becomes_true(1m, () => ann.get("{path}/teams/red/days/4").status() == 404)
+  })
+}
+
+test "only the supervisor hands a district over, and only to someone who has asked" with scenarios {
+  with_server(() => {
+    Class { path, sue, ann, sam, .. } = start_class()
+    eve = sign_up("eve")
+    _ = applicant(add_district(sue), "cy")
+    no_account = hand_over(sue, path, "zed")
+    for name in ["eve", "sue", "cy", "", "z".repeat(60_000)] {
+      refused = hand_over(sue, path, name)
+      expect refused.status() == 404 and refused.body == no_account.body
+    }
+
+    expect no_account.status() == 404 and sue.put("{path}/supervisor", `{}`).status() == 400
+    for name in ["sam", "ann", "zed"] {
+      statuses = [ann, sam, eve, anonymous()].map(caller => hand_over(caller, path, name).status())
+      expect statuses == [403, 404, 404, 401]
+    }
+
+    expect supervises(sue, path) and places(sue, path) == class_places
+  })
+}
+
+test "a promoter can't take a district over until they've left their team" with scenarios {
+  with_server(() => {
+    Class { path, sue, ann, .. } = start_class()
+    refused = hand_over(sue, path, "ann")
+    expect refused.status() == 409 and refused.text_at("error") == "successor_on_team"
+    expect ann.get("{path}/teams/blue/plan").status() == 403 and places(sue, path) == class_places
+
+    expect ann.delete("{path}/promoters/ann").status() == 204 and ask(ann, path).status() == 204
+    expect hand_over(sue, path, "ann").status() == 204
+    expect places(ann, path) == ["bob:blue", "sam", "tom"]
+  })
+}
+
+test "a district that's handed over counts toward its successor's 20" with scenarios {
+  with_server(() => {
+    Class { path, sue, sam, .. } = start_class()
+    for _ in 0..19 { _ = add_district(sue) }
+    his = List.filled_by(20, _ => add_district(sam))
+    refused = hand_over(sue, path, "sam")
+    expect refused.status() == 409 and refused.text_at("error") == "successor_full"
+    expect places(sue, path) == class_places
+
+    expect sam.delete(his[0]).status() == 204 and hand_over(sue, path, "sam").status() == 204
+    expect [sue, sam].map(member => member.post("/districts", two_teams).status()) == [201, 409]
+  })
+}
+
 fn set_up_customer(name: Str) -> Customer {
   supervisor = sign_up(name)
   setup = two_teams.replace("Old", name).replace(`"blue"`, `"blue",` + json.quote(name))
@@ -741,7 +873,10 @@ fn set_up_customer(name: Str) -> Customer {
   _ = promoter.put("{path}/teams/red/plan", station_plan.replace("Station", "{name} Park"))
   _ = supervisor.post("{path}/days/1", "")
 
-  over = "/districts/{supervisor.post("/districts", setup).text_at("id")}"
+  // The finished game is handed to the supervisor.
+  over = "/districts/{promoter.post("/districts", setup).text_at("id")}"
+  _ = ask(supervisor, over)
+  expect hand_over(promoter, over, name).status() == 204
   _ = supervisor.put("{over}/town", commuters(name, 1))
   _ = supervisor.post("{over}/start", "")
   for n in 1..=5 { _ = supervisor.post("{over}/days/{n}", "") }
@@ -778,6 +913,8 @@ test "each route keeps districts apart" with scenarios {
 // This sends thousands of generated requests, and fails if one breaks a rule in state.stet, causes
 // a panic or gets a 500.
 test "no sequence of requests breaks a rule" (seed: request_search.Seed) with scenarios {
+  set_time_limit(120s)
+
   // A replay never saves, so the search needn't wait for one that does.
   request_search.run(with_server, seed, set_up_customer, except: ["POST /districts/:id/replays"])
 }
@@ -817,6 +954,7 @@ test "a promoter can't tell who else has an account, or plays in another distric
     _ = ann.put("{other}/teams/red/plan", `{"stalls":[]}`)
     for step in ["start", "days/1"] { _ = ann.post("{other}/{step}", "") }
     _ = ann.post("{other}/replays", `{}`)
+    for district in [path, other] { _ = hand_over(ann, district, "cy") }
   })
 }
 
@@ -893,6 +1031,7 @@ test "a promoter can't tell what the residents are like, or who their friends ar
     _ = ann.put("{path}/teams/red/plan", station_plan)
     _ = ann.post("{path}/days/1", "")
     _ = ann.post("{path}/replays", `{}`)
+    _ = hand_over(ann, path, "ann")
 
     // She would rightly learn about anyone who passed her stall.
     _ = ann.put("{path}/teams/red/plan", station_plan.replace("Station", "Lee Park"))

@@ -49,6 +49,8 @@ pub State is store.Tables
 
 pub const database = saved_state.Database<State>.new()
 
+const max_districts = 20  // for each supervisor
+
 // Adds a district that's supervised by whoever makes this change, and returns its id.
 pub fn State.add_district(edit self, edit tx: Tx, _by: Founder, setup: Setup) -> Text {
   id = tx.new_id()
@@ -132,6 +134,21 @@ pub fn State.seat(edit self, by: Supervisor, member: Str, team: TeamName) -> Sea
 pub fn State.unseat(edit self, by: Dismissal) {
   if not @seats.has((by.district, by.promoter)) { fail error.not_found() }
   @seats.remove((by.district, by.promoter))
+}
+
+// The successor gives up their place among the promoters. Someone who has a team is refused, since
+// a supervisor sees every team's plan.
+pub fn State.hand_over(edit self, by: Supervisor, successor: Str) {
+  if error.found(@seats.get((by.district, successor))).team is not none {
+    fail error.conflict("they have to leave their team, and ask again", code: "successor_on_team")
+  }
+
+  if @districts.count_by(it => it.supervisor, successor) >= max_districts {
+    fail error.conflict("they already supervise {max_districts} districts", code: "successor_full")
+  }
+
+  @seats.remove((by.district, successor))
+  @districts.put(by.district, District { ..@district_of(by.district), supervisor: successor })
 }
 
 pub fn State.class_list(self, by: Supervisor) -> ClassList {

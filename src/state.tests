@@ -110,6 +110,31 @@ test "everyone who is waiting is on the class list, if there is one" {
   expect before.rule_against("ann", state => add_waiting(edit state, "ann")) == rule
 }
 
+// Bo is waiting there too.
+fn with_successor(take state: State) -> State {
+  add_waiting(edit state, "bo")
+  state
+}
+
+fn give_to(edit state: State, member: Str) {
+  state.seats.remove(("d", member))
+  state.districts.put("d", District { ..state.district_of("d"), supervisor: member })
+}
+
+test "only its supervisor hands a district over, and only to someone who is waiting in it" {
+  rule = "only its supervisor hands a district over, and only to someone who is waiting in it"
+  var before = with_successor(in_setup())
+  before.seats.put(("e", "cy"), Seat { promoter: "cy" })
+  expect before.allows("sue", state => give_to(edit state, "bo"))
+  for user_id in ["bo", "ann", ""] {
+    expect before.rule_against(user_id, state => give_to(edit state, "bo")) == rule
+  }
+
+  for member in ["ann", "cy", ""] {
+    expect before.rule_against("sue", state => give_to(edit state, member)) == rule
+  }
+}
+
 fn town_with(corner: district.Name) -> Town {
   ada = town.Resident { name: "Ada", need: :calls, route: [] }
   Town(Layout { corners: [corner], residents: [ada] }) catch _ { panic("the layout is valid") }

@@ -12,7 +12,7 @@ pub State is saved_state.Stored {
     State { districts, seats, class_lists, towns, plans, markets, reports } = after
 
     own_districts = districts.all_changes(before.districts, (_, was, now) => match (was, now) {
-      (some(a), some(b)) => a.supervisor == b.supervisor and a.setup == b.setup
+      (some(a), some(b)) => a.setup == b.setup
       _ => (was else now)?.supervisor == some(tx.user_id)
     })
 
@@ -22,10 +22,22 @@ pub State is saved_state.Stored {
     )
     proved require kept_own_districts
 
+    own_handovers = districts.all_changes(before.districts, (id, was, now) => {
+      (some(a), some(b)) = (was, now) else return true
+      a.supervisor == b.supervisor
+        or (a.supervisor == tx.user_id and before.is_waiting(b.supervisor, id))
+    })
+
+    kept_own_handovers = tx.keeps_rule(
+      "only its supervisor hands a district over, and only to someone who is waiting in it",
+      own_handovers,
+    )
+    proved require kept_own_handovers
+
     few_districts = districts.all_new_values(
       before.districts,
       row => row.supervisor,
-      id => districts.count_by(it => it.supervisor, id) <= 20,
+      id => districts.count_by(it => it.supervisor, id) <= max_districts,
     )
     tx.guard_rule(
       "a member supervises at most 20 districts",
@@ -193,6 +205,10 @@ spec fn State.has_no_strangers(self) -> Bool {
 // That covers a new server, and one whose data is older than class lists.
 pub proof fn State.starts_with_no_strangers(self) {
   claim if every id: Text { @class_lists.row(id) is none } { @has_no_strangers() }
+}
+
+fn State.is_waiting(self, member: Str, id: Str) -> Bool {
+  @seats.get((id, member)) is some(seat) and seat.team is none
 }
 
 fn State.lists_all_waiting(self, id: Str, seats: [Seat]) -> Bool {

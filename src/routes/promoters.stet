@@ -1,4 +1,4 @@
-// The routes that say who is on which team.
+// The routes that say who is on which team, and who supervises them.
 import error
 import json { Json }
 import server/http { Request, Response, SignedIn }
@@ -15,6 +15,7 @@ pub fn add_routes(edit router: http.Router<Text>) {
   router.write("POST /districts/:id/promoters", ask_to_join)
   router.write("PUT /districts/:id/promoters/:name", seat)
   router.write("DELETE /districts/:id/promoters/:name", unseat)
+  router.write("PUT /districts/:id/supervisor", hand_over)
 }
 
 data Cursor is http.Query { from: Text = "" }
@@ -49,6 +50,16 @@ fn seat(caller: SignedIn<Text>, request: Request, id: Str, name: Str, new: NewSe
 fn unseat(caller: SignedIn<Text>, request: Request, id: Str, name: Str) -> Response {
   database.write(request, caller, (state, tx) => {
     state.unseat(access.dismissal(state, tx.user_id, id, member_named(tx, name)))
+    http.empty(204)
+  })
+}
+
+data Successor is Json { name: Text }
+
+fn hand_over(caller: SignedIn<Text>, request: Request, id: Str, successor: Successor) -> Response {
+  database.write(request, caller, (state, tx) => {
+    by = access.supervisor(state, tx.user_id, id)
+    state.hand_over(by, error.found(member_named(tx, successor.name)))
     http.empty(204)
   })
 }
