@@ -861,6 +861,120 @@ test "a district that's handed over counts toward its successor's 20" with scena
   })
 }
 
+test "a class list stays through a handover, and applies to the former supervisor" with scenarios {
+  with_server(() => {
+    Class { path, sue, sam, .. } = start_class()
+    _ = set_list(sue, path, ["sam", "tom"])
+    expect hand_over(sue, path, "sam").status() == 204
+    expect sam.get("{path}/class-list").body == `{"names":["sam","tom"]}`
+    expect try_list(sue, path) == [404, 404, 404] and is_not_listed(ask(sue, path))
+
+    expect sam.delete("{path}/class-list").status() == 204 and ask(sue, path).status() == 204
+    expect hand_over(sam, path, "sue").status() == 204
+    expect supervises(sue, path) and not supervises(sam, path)
+  })
+}
+
+test "a successor's name matches as it does at login" with scenarios {
+  with_server(() => {
+    sue = sign_up("sue")
+    for (account, typed) in [("Zoë", "ZOE\u{308}"), ("ann@example.com", " Ann@Example.com ")] {
+      path = add_district(sue)
+      successor = applicant(path, account.percent_encode())
+      expect hand_over(sue, path, typed).status() == 204 and supervises(successor, path)
+    }
+  })
+}
+
+test "a district can be handed over before it has a town, and after its game" with scenarios {
+  with_server(() => {
+    sue = sign_up("sue")
+    (bare, over) = (add_district(sue), sample_game(sue))
+    sam = applicant(bare, "sam")
+    expect hand_over(sue, bare, "sam").status() == 204
+    expect sam.put("{bare}/town", commuters("Lee")).status() == 204
+    expect sam.post("{bare}/start", "").text_at("status") == "playing"
+
+    hers = replay_of(sue, over, `{}`)
+    expect ask(sam, over).status() == 204 and hand_over(sue, over, "sam").status() == 204
+    expect replay_of(sam, over, `{}`) == hers and sue.post("{over}/replays", `{}`).status() == 404
+  })
+}
+
+test "when two handovers are sent at once, only one is made" with scenarios {
+  with_server(() => {
+    Class { path, sue, sam, tom, .. } = start_class()
+    (names, successors) = (["sam", "tom"], [sam, tom])
+    statuses =
+      simulate(only: [], () => tasks.map_index(2, i => hand_over(sue, path, names[i]).status()))
+    expect statuses.sorted() == [204, 404]
+
+    won = if statuses[0] == 204 { 0 } else { 1 }
+    expect [sue, sam, tom].map(member => supervises(member, path)) == [false, won == 0, won == 1]
+    expect places(successors[won], path) == class_places.filter(place => place != names[won])
+  })
+}
+
+test "two districts that are handed over at once can't both be a successor's 20th" with scenarios {
+  with_server(() => {
+    (sam, givers) = (sign_up("sam"), [sign_up("sue"), sign_up("tom")])
+    paths = givers.map(giver => add_district(giver))
+    for path in paths { _ = ask(sam, path) }
+    for _ in 0..19 { _ = add_district(sam) }
+    replies =
+      simulate(only: [], () => tasks.map_index(2, i => hand_over(givers[i], paths[i], "sam")))
+    refused = replies.filter(reply => reply.status() != 204)
+    expect refused.map(reply => reply.text_at("error")) == ["successor_full"]
+    expect sam.get("/districts").int_at("districts.size") == 20
+  })
+}
+
+test "a district can't be handed to a deleted account, or to the next owner of its name"
+    with scenarios {
+  with_server(() => {
+    sue = sign_up("sue")
+    path = add_district(sue)
+    expect applicant(path, "sam").delete("/me").status() == 204
+    expect hand_over(sue, path, "sam").status() == 404
+    _ = sign_up("sam")
+    expect hand_over(sue, path, "sam").status() == 404 and supervises(sue, path)
+  })
+}
+
+test "a handover as its successor deletes their account leaves no district unsupervised"
+    with scenarios {
+  with_server(() => {
+    sue = sign_up("sue")
+    path = add_district(sue)
+    (ann, sam) = (recruit(sue, path, "ann", "red"), applicant(path, "sam"))
+    giver = each(0, 1)
+    statuses = simulate(only: [], () => tasks.map_index(2, i => {
+      (if i == giver { hand_over(sue, path, "sam") } else { sam.delete("/me") }).status()
+    }))
+
+    wait(1m)
+    expect statuses[1 - giver] == 204
+    if statuses[giver] == 204 {
+      expect ann.get(path).status() == 404
+    } else {
+      expect statuses[giver] == 404 and places(sue, path) == ["ann:red"] and supervises(sue, path)
+    }
+  })
+}
+
+test "a handover that's repeated with its idempotency key is made once" with scenarios {
+  with_server(() => {
+    sue = sign_up("sue")
+    path = add_district(sue)
+    (sam, keyed) = (applicant(path, "sam"), sue.with_header("Idempotency-Key", "on-leave"))
+    for _ in 0..2 { expect hand_over(keyed, path, "sam").status() == 204 }
+
+    _ = (ask(sue, path), hand_over(sam, path, "sue"), ask(sam, path))
+    expect hand_over(keyed, path, "sam").status() == 204
+    expect supervises(sue, path) and places(sue, path) == ["sam"]
+  })
+}
+
 fn set_up_customer(name: Str) -> Customer {
   supervisor = sign_up(name)
   setup = two_teams.replace("Old", name).replace(`"blue"`, `"blue",` + json.quote(name))
@@ -1094,6 +1208,16 @@ test "on a server with a key, only setting up a district needs it" with scenario
     expect with_key(sue, shortest).post("/districts", two_teams).status() == 201
     expect sue.post("{path}/days/2", "").status() == 200 and try_list(sue, path) == [404, 204, 204]
     expect sue.delete(path).status() == 204
+  })
+}
+
+test "a handover needs no key, and doesn't let its successor set up a district" with scenarios {
+  with_server(() => {
+    Class { path, sue, sam, .. } = start_class()
+    start(["SUPERVISOR_KEY={right_key}"])
+    expect hand_over(sue, path, "sam").status() == 204 and supervises(sam, path)
+    refused = sam.post("/districts", two_teams)
+    expect refused.status() == 403 and refused.text_at("error") == "supervisor_key"
   })
 }
 
