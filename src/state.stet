@@ -139,6 +139,11 @@ pub fn State.unseat(edit self, by: Dismissal) {
 // The successor gives up their place among the promoters. Someone who has a team is refused, since
 // a supervisor sees every team's plan.
 pub fn State.hand_over(edit self, by: Supervisor, successor: Str) {
+  claim succeeds
+    == (old @is_waiting(successor, by.district)
+      and old @districts.count_by(it => it.supervisor, successor) < 20)
+  claim if succeeds { @is_supervisor(successor, by.district) } else { identical(self, old self) }
+
   if error.found(@seats.get((by.district, successor))).team is not none {
     fail error.conflict("they have to leave their team, and ask again", code: "successor_on_team")
   }

@@ -135,6 +135,18 @@ test "only its supervisor hands a district over, and only to someone who is wait
   }
 }
 
+test "nobody becomes both supervisor and promoter of a district" {
+  rule = "nobody becomes both supervisor and promoter of a district"
+  before = with_successor(in_setup())
+  expect before.rule_against("sue", state => add_waiting(edit state, "sue")) == rule
+  expect before.rule_against("sue", state => add_seat(edit state, "sue", "red")) == rule
+  expect before.rule_against("sue", state => state.districts.put("d", new_district("bo"))) == rule
+  expect before.rule_against("sue", state => {
+    give_to(edit state, "bo")
+    add_seat(edit state, "bo", "red")
+  }) == rule
+}
+
 fn town_with(corner: district.Name) -> Town {
   ada = town.Resident { name: "Ada", need: :calls, route: [] }
   Town(Layout { corners: [corner], residents: [ada] }) catch _ { panic("the layout is valid") }

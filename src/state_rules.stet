@@ -34,6 +34,18 @@ pub State is saved_state.Stored {
     )
     proved require kept_own_handovers
 
+    no_dual_roles = districts.all_changes(before.districts, (id, was, now) => {
+      (some(a), some(b)) = (was, now) else return true
+      a.supervisor == b.supervisor or not seats.has((id, b.supervisor))
+    })
+      and seats.all_changes(before.seats, ((id, member), was, now) => {
+        was is not none or now is none or not after.is_supervisor(member, id)
+      })
+
+    kept_no_dual_roles =
+      tx.keeps_rule("nobody becomes both supervisor and promoter of a district", no_dual_roles)
+    proved require kept_no_dual_roles
+
     few_districts = districts.all_new_values(
       before.districts,
       row => row.supervisor,
@@ -182,10 +194,38 @@ pub State is saved_state.Stored {
         }
       }
 
+      // A change that gives a district another supervisor does nothing else, in any district.
+      proved require every id: Text {
+        if before.districts.row(id) is some(was) and districts.row(id) is some(now) {
+          was.supervisor == now.supervisor or after.is_only_handed_over(before, id, was, now)
+        }
+      }
+
       // Everyone who is waiting stays listed, and not just those in the rows that changed.
       proved require if before.has_no_strangers() { after.has_no_strangers() }
     }
   }
+}
+
+// Nothing differs but this district's supervisor, and the place that they had while they waited.
+spec fn State.is_only_handed_over(
+  self,
+  before: State,
+  id: Str,
+  was: District,
+  now: District,
+) -> Bool {
+  // A new table won't compile until it's listed here.
+  State { districts, seats, class_lists, towns, plans, markets, reports } = self
+
+  now == District { ..was, supervisor: now.supervisor }
+    and districts.differs_only_at(before.districts, id)
+    and seats.differs_only_at(before.seats, (id, now.supervisor))
+    and identical(class_lists, before.class_lists)
+    and identical(towns, before.towns)
+    and identical(plans, before.plans)
+    and identical(markets, before.markets)
+    and identical(reports, before.reports)
 }
 
 spec fn State.has_no_strangers(self) -> Bool {
