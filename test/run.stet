@@ -1,6 +1,6 @@
 // Plays the largest game that the limits allow on the built server, kills it halfway, and then
-// debriefs and replays it. It's given the program's path in PROGRAM, a free port in PORT, and its
-// address in URL.
+// debriefs, replays and hands it over. It's given the program's path in PROGRAM, a free port in
+// PORT, and its address in URL.
 import exec
 import io
 import json { Json }
@@ -18,6 +18,7 @@ data District is Json { id: Text, status: Text, days_played: Int }
 data ClassList is Json { names: List<Text> }
 data Seat { promoter: Text }
 data Promoters is Json { promoters: List<Seat> }
+data Successor is Json { name: Text }
 
 data Stop { corner: Text, at: Text }
 data Resident { name: Text, need: Text, route: List<Stop>, curiosity: Int, patience: Int }
@@ -84,10 +85,12 @@ fn largest_plan() -> Plan {
   Plan { stalls }
 }
 
+fn listed_name(number: Int) -> Text { "Я".repeat(30) + number.zero_pad(4) }
+
 // Fills the district from the longest list, and then replaces that with one that has half of them.
 // The names aren't ASCII, since those take the longest to compare.
 fn fill_class(api: web.Client, url: Url, id: Str) {
-  names = List.filled_by(300, i => "Я".repeat(30) + i.zero_pad(4))
+  names = List.filled_by(300, i => listed_name(i))
   set_list(api, id, names[..200])
   for name in names[..200] {
     promoter = sign_up(url, name.replace("Я", "я"))
@@ -183,13 +186,44 @@ fn Others.carry_on_during_replay(self) {
   }
 }
 
-fn check_largest_replay(sue: web.Client, others: Others, id: Str, scores: Scores) {
+// This name is on the class list, but `fill_class` gives it no account.
+const successor_name = listed_name(299)
+
+fn hand_over(sue: web.Client, id: Str, name: Str) -> Text {
+  call(sue, "PUT", "/districts/{id}/supervisor", json.encode(Successor { name }))
+}
+
+fn hand_over_during_replay(sue: web.Client, successor: web.Client, others: Others, id: Str) {
+  replies = [
+    call(successor, "POST", "/districts/{id}/promoters"),
+    hand_over(sue, id, "Я".repeat(32_000)),
+    hand_over(sue, id, successor_name),
+    call(sue, "POST", "/districts/{id}/replays"),
+    others.ask_for_replay(),  // Hers is still running.
+  ].join(", ")
+
+  if replies != "204, 404 not_found, 204, 404 not_found, 503 busy" {
+    panic("the handover got {replies}")
+  }
+}
+
+// Sue hands the district over while she waits for her answer.
+fn check_largest_replay(
+  sue: web.Client,
+  successor: web.Client,
+  others: Others,
+  id: Str,
+  scores: Scores,
+) {
   runs = Env.get("REPLAY_RUNS")?.to_int() else 10  // slow/largest-replay.sh asks for all 30.
   body = largest_replay(scores, runs)
   post = web.Request { method: "POST", body: :json(body), timeout: 10m }
   (results, _) = tasks.all(
     () => sue.request("/districts/{id}/replays", post).parse_json<Results>().teams,
-    () => others.carry_on_during_replay(),
+    () => {
+      others.carry_on_during_replay()
+      hand_over_during_replay(sue, successor, others, id)
+    },
   )
 
   for Placing { team, score } in scores.teams {
@@ -201,7 +235,7 @@ fn check_largest_replay(sue: web.Client, others: Others, id: Str, scores: Scores
   if others.ask_for_replay() != "200" { panic("the server is still busy") }
 
   impatient = web.Request { method: "POST", body: :json(`{"runs":30}`), timeout: 1s }
-  _ = sue.send("/districts/{id}/replays", impatient)
+  _ = successor.send("/districts/{id}/replays", impatient)
   _ = tasks.sleep(2s)
   if others.ask_for_replay() != "200" { panic("a replay went on after its caller had hung up") }
 }
@@ -282,8 +316,13 @@ fn main() {
     }
   }
 
-  check_largest_replay(api, others_at(url), id, scores)
-  _ = api.request("/districts/{id}", web.Request { method: "DELETE" })
+  successor = sign_up(url, successor_name)
+  check_largest_replay(api, successor, others_at(url), id, scores)
+  if successor.get_json<Scores>("/districts/{id}/scores") != scores {
+    panic("the handover has changed the scores")
+  }
+
+  _ = successor.request("/districts/{id}", web.Request { method: "DELETE" })
 
   // On Windows, :term is a kill.
   stopped = exec.stop(server, :term, 10s)
