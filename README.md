@@ -16,7 +16,8 @@ and `HOSTS` lists the names that it's called by.
 and a few accounts' games can fill its memory. Choose a random key of at least 16 bytes, as by
 `openssl rand -hex 16`, and give it to your supervisors, who send it in a `Supervisor-Key` header to
 set up a district. The server won't start with a shorter or an empty one. The key limits nothing
-else: anyone can still make an account, and those who already have districts keep running them.
+else: anyone can still make an account or be handed a district, and those who already have districts
+keep running them.
 
 Here is a whole game on a server without a key, with curl and Python:
 
@@ -67,6 +68,7 @@ need. There are also `POST /logout`, `DELETE /me` and `GET /healthz`. An error i
 | `GET …/promoters` | players | Who has asked, and their teams |
 | `PUT …/promoters/:name` | supervisor | Puts them on one `team` |
 | `DELETE …/promoters/:name` | supervisor, or that promoter | Takes them out of the district |
+| `PUT …/supervisor` | supervisor | Hands the district over to the promoter with that `name`, who has to be waiting for a team |
 | `POST …/start` | supervisor | Fixes the town, and lets teams plan |
 | `GET …/corners` | players | How many pass each corner in each hour |
 | `PUT`, `GET …/teams/:team/plan` | that team, supervisor | Up to 4 `stalls`, each with a `corner`, `opens`, `closes`, `offer` and `talk_minutes` (1 to 60). It stands until it's changed |
@@ -78,6 +80,28 @@ need. There are also `POST /logout`, `DELETE /me` and `GET /healthz`. An error i
 
 A class list goes by names, which nothing confirms. Whoever signs up first with a listed name can ask
 to join, so check who is waiting before you give them a team.
+
+## Handing a district over
+
+Hand a district over before you go on leave, or delete your account. Your successor asks to join, as
+anyone does, so put them on the class list if there is one. Don't give them a team.
+
+```sh
+sam=$(join sam)
+call $sam POST $d/promoters
+call $sue PUT $d/supervisor '{"name":"sam"}'
+```
+
+That answers 204, at any status and without the supervisor key. Sam can now do all that Sue could,
+and the district counts toward his 20 and is deleted with his account. The game, the teams, the class
+list and the next night stay as they were. Sue is outside it, and only gets it back if she asks to
+join and he hands it to her. So check with your successor what their account's name is.
+
+| Refusal | Why |
+|-|-|
+| 404 | Nobody of that name has asked to join, whether or not it has an account |
+| 409 `successor_on_team` | They have a team, and a supervisor sees its rivals' plans. They can leave, and ask again |
+| 409 `successor_full` | They already supervise 20 districts |
 
 ## The game
 
@@ -164,7 +188,7 @@ A team is never shown a rival's plan or reports, or the town. But it can rightly
   suited them. `was_recommended` and the counts of remarks hint at who has friends among the team's
   customers.
 - **From people.** A promoter who is moved to another team knows both plans, and the supervisor sees
-  the town and every plan and report.
+  the town and every plan and report. A former supervisor who is given a team knows what they saw.
 - **About the class list.** Someone who asks to join learns whether they're left off a list. Players
   see who is waiting, and so that those names are on any list that there is.
 
@@ -208,11 +232,17 @@ where its game stands: each resident's contract and opinions, and the seed of th
   Only a team or the supervisor changes its plan.
 - While a district has a class list, everyone who is waiting in it has a name that matches one on
   the list. That names match as they do at login is only tested.
+- Only its supervisor hands a district over, and only to someone who is waiting in it. Nobody becomes
+  both the supervisor and a promoter of one district.
+- A handover changes only who supervises, and ends that person's wait. Every other row of every
+  district stays as it was, and so does the next night.
 
-All but the first of those are also checked on every change. They say nothing of rows that were
-saved before the rule was added, or of whether a route saves what it was sent. It's also proved that
-a plan passes its own check whenever its corners exist and it fits the hours, and that clearing out
-a district for a new class list removes nobody who has a team, is listed or is in another district.
+All but the first and last of those are also checked on every change. They say nothing of rows that
+were saved before the rule was added, or of whether a route saves what it was sent. It's also proved
+that a plan passes its own check whenever its corners exist and it fits the hours, and that clearing
+out a district for a new class list removes nobody who has a team, is listed or is in another
+district. Once its successor's account is found, a supervisor's handover makes them the supervisor
+just when they're waiting and have under 20 districts, and otherwise changes nothing.
 
 **Proved of a debrief,** for any reports:
 - Each stall that was out has exactly one row, which it shares with just those that agree in the
@@ -254,7 +284,8 @@ checks that adding a district takes the permission that `access.founder` gives, 
 src/supervisor_key.stet can read the server's copy of the key.
 
 **Checked on every change, and not proved:** the limits of 20 districts and 200 promoters. A
-promoter's seat is stored by district and member, so they can't have two.
+promoter's seat is stored by district and member, so they can't have two. A district's supervisor is
+one field of its row, so it has exactly one.
 
 **Only tested:**
 - That a played day gives each of the odds the right inputs, by counting how often people stop, sign
@@ -276,10 +307,12 @@ promoter's seat is stored by district and member, so they can't have two.
   scores, medians and firsts are those of its runs.
 - That only one replay runs at a time, and that other requests are answered and a supervisor can play
   a day meanwhile. No test has a night fall during one.
+- That a handover finds its successor as a login would, and never a deleted account. Which refusal it
+  gives, that only one of two at once is made, and that a replay that has begun is still answered.
 - That each GET sends what's saved, and that only signing up tells whether a name has an account.
 - That the counts of passersby are right, and that a district is hidden from those outside it.
 - That valid requests are accepted, and that each night comes once, through crashes, races and
   outages.
 
 The largest game is played on the built server, where a day takes about 30 ms. It's then debriefed,
-and replayed with 10 runs. slow/largest-replay.sh does the same with all 30.
+replayed with 10 runs and handed over. slow/largest-replay.sh does the same with all 30.
