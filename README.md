@@ -204,88 +204,97 @@ stores the rows and signs people in.
   they need. Nobody signs again with the team that they're already with.
 - No resident is the customer of two teams.
 - A team's score is the number of residents who are with it now and signed at least three days ago.
-  Each of its counts has a resident at most once, so rejoining never adds a second customer.
+- Someone who leaves and rejoins counts once: in the score, in `customers` and in `ever_signed_up`.
 - The scoreboard has each team once, with that score, from highest to lowest. A team's rank is one
   more than the number of teams that scored more.
-- A report has just its own team's stalls, and names just the residents who signed at them that day.
-  It says rightly who is returning, and marks as recommended just those who thought well of the team
-  that morning. Its cancellations name just the customers that the team lost, and are as many.
+- A report has just its own team's stalls, and names just the residents who signed with the team that
+  day. It says rightly who is returning, and who thought well of the team that morning.
+- A report has one cancellation for each customer that the team lost that day, and no others.
 - A resident starts with no opinion of any team. Hearing a remark moves their opinion of that team
   by one step, up to three either way, and moves no other.
 
 These would all hold of a day on which nobody stopped. That people do stop, sign up, leave and talk
 is only tested.
 
-**Proved of the saved data,** for every route and for the nightly job. A district's "market" is
-where its game stands: each resident's contract and opinions, and the seed of the dice.
-- Each saved day is the one that comes of playing the district's own market in its own town, with
-  exactly the stalls in its teams' plans, or with none after the selling days. Each team's report of
-  it is saved in the same change. So all of the above holds of what's saved.
+**Proved of the saved data,** for every route and for the nightly job:
+- Each saved day follows from the day before, in the district's own town, with exactly the stalls in
+  its teams' plans, or with none after the selling days. Every team's report is saved with it. So all
+  of the above holds of what's saved.
 - A team signs up only residents who pass a stall in its saved plan.
-- A game starts with no customers and moves on one day at a time. Its status follows its days, and
-  its town and its reports never change until the district is deleted. Nor does a setup.
+- A game starts with no customers and moves on one day at a time. Its status follows its days.
+- A district's setup and reports never change until it's deleted, and nor does its town once the game
+  has started.
 - The next night is set only as the game starts or a day is played, and is then 1 to 25 hours away.
+  That it's at `night_hour` is only tested.
 - A plan is saved only for one of the district's teams, while there's a selling day left, and only
   if its corners exist and it fits the team's hours.
 - Only the supervisor deletes a district, sets its town, changes its class list, gives someone a team
   or plays a day before its night. (The nightly job checks on every call that the night has come.)
   Only a team or the supervisor changes its plan.
-- While a district has a class list, everyone who is waiting in it has a name that matches one on
-  the list. That names match as they do at login is only tested.
+- While a district has a class list, everyone who is waiting in it is on the list. Matching names to
+  accounts is only tested.
 - Only its supervisor hands a district over, and only to someone who is waiting in it. Nobody becomes
   both the supervisor and a promoter of one district.
-- A handover changes only who supervises, and ends that person's wait. Every other row of every
-  district stays as it was, and so does the next night.
+- A handover changes only who supervises, and ends the successor's wait. Everything else in every
+  district stays as it was, including the next night.
 
-All but the first and last of those are also checked on every change. They say nothing of rows that
-were saved before the rule was added, or of whether a route saves what it was sent. It's also proved
-that a plan passes its own check whenever its corners exist and it fits the hours, and that clearing
-out a district for a new class list removes nobody who has a team, is listed or is in another
-district. Once its successor's account is found, a supervisor's handover makes them the supervisor
-just when they're waiting and have under 20 districts, and otherwise changes nothing.
+All but the first and last of those are also checked whenever anything is saved. They say nothing of
+data that was saved before the rule was added, or of whether a route saves what it was sent.
 
-**Proved of a debrief,** for any reports:
+**Proved of single steps.** That each route hands its step the right plan, list or account is only
+tested.
+- A plan passes its check whenever its corners exist and it fits the team's hours.
+- Clearing out those who aren't on a new class list removes nobody who is listed, has a team or is in
+  another district.
+- A handover is made whenever the successor is waiting and supervises fewer than 20 districts.
+  Otherwise it changes nothing.
+
+**Proved of a debrief,** taking the team's reports as true:
 - Each stall that was out has exactly one row, which it shares with just those that agree in the
   field that was asked for. The rows go by most `stayed`.
 - A row counts just the sign-ups that its stalls made, and each has exactly one fate. It's under
   `left` if the reports cancel that resident's sign-up of that day. Otherwise it has `stayed` if it's
   three days old, and is `too_new` if not.
 
+That a report credits each sign-up to the right stall, and gives each cancellation the right day of
+signing, is only tested. A debrief relies on both to put each fate in the right row.
+
 That the rows' `stayed` add up to the score in that day's report is checked on every call.
 
 **Proved of a replay:**
 - It's given the finished game's own setup and town, and the stalls in each selling day's reports.
-  Of the real market it's given only the final scores, and so never the hidden dice.
+  It's never given the real game's hidden dice, or anything about its customers but the scores.
 - A run plays every day once, in that town, by the function that plays real days. So it keeps the
-  rules above on contracts, talks and scores.
+  rules above on contracts and talks.
 - On a selling day each team has exactly its real stalls, or those of its latest change that has
   begun. Nobody else has any, and after the selling days there are none.
-- Each run's number, with each `dice`, has a seed of its own.
+- No two runs have the same seed for their luck, unless they have the same number and `dice`.
 
 The compiler also checks that the route can't save anything, and that the runs use nothing but the
 game and the request, so the same request gets the same scores.
 
 **Proved of who sees what:**
-- Permission to see or change a team's affairs is given just to the promoters on that team and to
-  the supervisor, and permission to run a district just to its supervisor. That looking them up
-  misses nobody is only tested.
-- No reply to a GET, and no refusal of one, depends on a rival's plan or reports, on the class list
-  or whether there is one, on anything about the town but its counts of passersby, or on anything
-  about the market but the day and the scores. The supervisor may see the plans, reports, class list
-  and town, but no more of the market.
+- Only a team's promoters and the supervisor get permission to see or change its plan and reports,
+  and only the supervisor gets permission to run a district. That none of them is wrongly turned away
+  is only tested.
+- No reply to a promoter's GET, and no refusal of one, depends on a rival's plan or reports, on the
+  class list or whether there is one, or on anything about the town but its counts of passersby.
+- No GET shows anyone, even the supervisor, the hidden dice or the residents' contracts and opinions,
+  beyond the scores and the reports that they may read.
 
 That proof is in src/privacy.stet, the only module through which a GET can read a district's data.
-It takes `Town.footfall` as the meaning of "counts of passersby", and it doesn't treat districts'
-setups or their lists of promoters as secret. It says nothing of timing, of the replies to writes,
-or of what a played day puts into a team's own report.
+It doesn't treat a district's setup, promoters, scores or counts of passersby as secret, so hiding
+those from outsiders is only tested. It takes the counts to be whatever `Town.footfall` returns. It
+says nothing of timing, of the replies to writes, or of what a team's own reports give away.
 
 **Proved of the supervisor key:** the comparison accepts exactly the key's bytes. The compiler also
 checks that adding a district takes the permission that `access.founder` gives, and that only
 src/supervisor_key.stet can read the server's copy of the key.
 
-**Checked on every change, and not proved:** the limits of 20 districts and 200 promoters. A
-promoter's seat is stored by district and member, so they can't have two. A district's supervisor is
-one field of its row, so it has exactly one.
+**True by how the data is stored:** a promoter has at most one team in a district, and a district has
+exactly one supervisor.
+
+**Checked whenever anything is saved, and not proved:** the limits of 20 districts and 200 promoters.
 
 **Only tested:**
 - That a played day gives each of the odds the right inputs, by counting how often people stop, sign
@@ -303,14 +312,15 @@ one field of its row, so it has exactly one.
 - The rest of a debrief: its other totals, which reason a cancellation is under, the order of rows
   that tie, and that it covers the days that were asked for. Random games compare its fates with the
   residents' own contracts.
-- That a replay's changes are checked, that a run starts afresh from its own seed, and that the
-  scores, medians and firsts are those of its runs.
+- That a replay's changes are checked, that a run starts afresh from its own seed, that the scores,
+  medians and firsts are those of its runs, and that `actual` is the real score.
 - That only one replay runs at a time, and that other requests are answered and a supervisor can play
   a day meanwhile. No test has a night fall during one.
 - That a handover finds its successor as a login would, and never a deleted account. Which refusal it
   gives, that only one of two at once is made, and that a replay that has begun is still answered.
 - That each GET sends what's saved, and that only signing up tells whether a name has an account.
-- That the counts of passersby are right, and that a district is hidden from those outside it.
+- That deleting an account deletes its districts and its places on teams.
+- That the counts of passersby are right.
 - That valid requests are accepted, and that each night comes once, through crashes, races and
   outages.
 
