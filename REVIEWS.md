@@ -33,3 +33,41 @@ Each of these is as README.md or NOTES.md says, but could hurt someone.
    `GET …/promoters` lists. It gets 409 `successor_on_team`. This is the open question in NOTES.md.
 5. **A former supervisor can be given a team in the same game,** knowing the town and the rivals'
    plans as they were. Nothing tells the new supervisor. She can't read them again.
+
+## 2027-01-07, again, at c27dd26
+
+**No bug found.** This looked where the review above didn't, on the built server:
+- **Saved data.** A game saved by the build at 971c873 opened unchanged, played on to the same
+  reports as under that build, and took a class list, a handover, a debrief and a replay. With one of
+  its files cut short, altered, emptied or removed, in 156 ways, the server either had all the data
+  or refused to start. A second server on the same folder wouldn't start, nor would the old build on
+  newer data.
+- **Nights that can't be saved.** Six large games' nights fell while the disk refused writes, and
+  were each played once when it recovered. A copy that was killed 25 times as it started, with those
+  nights overdue, got the same reports. (A scratch build saved the games with their nights 60 s away.)
+- **Luck.** Stopping, signing up and staying matched README.md's odds in 200 games with no lines. With
+  the same plans, 600 real games and 3,000 replay runs had the same mean and spread, and neighboring
+  runs and `dice` were unrelated.
+- **Towns.** Hostile bodies of up to 7 MB got 400 within 0.2 s. Control characters in names came back
+  as sent. An upload that was cut short, or that ended after the game had started, changed nothing.
+- **A whole class at once.** Of 205 who signed up and asked together, just 200 got in. They then all
+  read debriefs of a game of the largest size, in under a second.
+- Paging through 260 districts while some were deleted, 15 kills just after deleting an account, a
+  stop during a replay, and README.md's examples as written.
+
+### For the owner to decide
+The five above are still open. These break no rule, but could hurt someone.
+1. **Someone who can ask to join can fill the server's memory, even with `SUPERVISOR_KEY` set.** Each
+   repeat of `POST …/promoters` with a new `Idempotency-Key` is kept for a day, and the server
+   library's limit on those is for each account. With `STET_MEMORY=256M`, 66 accounts sent 770,000 in
+   two minutes. A team's plan and the supervisor's next day then got 507, though both worked three
+   minutes later. `POST /join` still got 503 after a class list had removed those accounts, and after
+   a restart, until the server was given more memory. Nothing was lost. A class list that's set
+   beforehand keeps strangers from doing this, but not those who are on it.
+2. **A password can't be changed or reset.** No route does either, and logging out ends only the
+   caller's own session. So a supervisor who forgets theirs can't hand their districts over once
+   their session ends, and nobody else can. One whose password is known can't shut the other out.
+3. **One supervisor can keep everyone else from replaying.** While Sue ran two of the largest replays
+   back to back, all 39 of Tom's tries at a small one got 503 `busy`. There's no queue or quota.
+4. **Teammates replace each other's plans without warning.** Ann saved a stall, Bob then saved an
+   empty plan with a made-up `If-Match`, and both got 200. Nothing shows who changed it, or what it was.
