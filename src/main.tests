@@ -1165,6 +1165,83 @@ test "a supervisor's districts go with their account, even in the middle of a ga
   })
 }
 
+// Sue's game in the sample town, after three days in which nobody has made a plan. Bob and Cy are
+// on red and Ann on blue. Sam is waiting, and Eve hasn't asked to join.
+data Course {
+  path: Text,
+  sue: TestClient,
+  bob: TestClient,
+  cy: TestClient,
+  ann: TestClient,
+  sam: TestClient,
+  eve: TestClient,
+}
+
+fn start_course() -> Course {
+  sue = sign_up("sue")
+  setup = `{"name":"Old Market","teams":["red","blue"]}`
+  path = "/districts/{sue.post("/districts", setup).text_at("id")}"
+  _ = sue.put("{path}/town", sample_town.utf8_lossy())
+  _ = sue.post("{path}/start", "")
+  play_days(sue, path, 1, 3)
+  Course {
+    path,
+    sue,
+    bob: recruit(sue, path, "bob", "red"),
+    cy: recruit(sue, path, "cy", "red"),
+    ann: recruit(sue, path, "ann", "blue"),
+    sam: applicant(path, "sam"),
+    eve: sign_up("eve"),
+  }
+}
+
+fn play_days(supervisor: TestClient, path: Str, first: Int, last: Int) {
+  for n in first..=last {
+    expect supervisor.post("{path}/days/{n}", "").status() == 200
+  }
+}
+
+fn is_still_supervising(reply: Reply) -> Bool {
+  reply.status() == 409 and reply.text_at("error") == "still_supervising"
+}
+
+test "an account can't be deleted while it supervises a district, at any status" with scenarios {
+  with_server(() => {
+    Course { path, sue, bob, sam, .. } = start_course()
+    saved = stored_rows()
+    expect is_still_supervising(sue.delete("/me"))
+    wait(5s)
+    expect stored_rows() == saved
+    expect supervises(sue, path) and bob.get("{path}/teams/red/days/3").status() == 200
+
+    bare = add_district(sue)
+    expect hand_over(sue, path, "sam").status() == 204
+    expect is_still_supervising(sue.delete("/me"))
+    expect sue.delete(bare).status() == 204 and sue.delete("/me").status() == 204
+    expect sue.get("/districts").status() == 401
+
+    expect is_still_supervising(sam.delete("/me"))
+    play_days(sam, path, 4, 13)
+    expect is_still_supervising(sam.delete("/me"))
+    expect bob.delete("/me").status() == 204 and places(sam, path) == ["ann:blue", "cy:red"]
+  })
+}
+
+test "a supervisor is asked for their password before they're refused" with scenarios {
+  with_server(() => {
+    sue = sign_up("sue")
+    _ = add_district(sue)
+    wait(9m)
+    expect is_still_supervising(sue.delete("/me"))
+    wait(2m)
+    for refused in [sue.delete("/me"), sue.call("DELETE", "/me", `{"password":"a wrong one"}`)] {
+      expect refused.status() == 403 and refused.text_at("error") == "bad_password"
+    }
+
+    expect is_still_supervising(sue.call("DELETE", "/me", `{"password":"sue password"}`))
+  })
+}
+
 test "an old session needs the password to delete the account" with scenarios {
   with_server(() => {
     ann = sign_up("ann")
