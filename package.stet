@@ -13,5 +13,8 @@ limits src/main.stet
   // A GET that read the store for itself would be outside the proof in privacy.stet.
   only src/privacy may use saved_state.Database.read, saved_state.Database.state
 
+  // The library deletes an account whatever it supervises, so only a method of State may ask it to.
+  only src/state may use members.remove_account, members.delete_account
+
   // No other module can put the server's copy of SUPERVISOR_KEY in a reply, a log or a row.
   only src/supervisor_key may use settings.Secret.expose

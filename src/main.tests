@@ -1242,6 +1242,65 @@ test "a supervisor is asked for their password before they're refused" with scen
   })
 }
 
+type Trainer = sue | sam | tom
+
+// A trainer hands over or deletes the first district that they supervise, if they have one.
+type Duty = set_up(Trainer) | hand_over(Trainer, Trainer) | close(Trainer) | quit(Trainer) | crash
+type Duties = List<Duty> where it.size <= 16
+
+test "a district has a supervisor until they delete it, whoever quits" (duties: Duties)
+    with scenarios {
+  with_server(() => {
+    var clients = Trainer.all.map(trainer => sign_up(trainer.name))
+    var model = List<(Text, Trainer)>()  // Each district's path, and who supervises it.
+    (first, last) = ([Duty.set_up(:sue), :set_up(:sam)], Trainer.all.map(who => Duty.quit(who)))
+    for duty in first[..] + duties + last {
+      match duty {
+        :set_up(who) => model.push((add_district(clients[Int(who)]), who))
+        :hand_over(who, to) => if who != to and model.find_where(it => it.1 == who) is some(i) {
+          expect ask(clients[Int(to)], model[i].0).status() == 204
+          expect hand_over(clients[Int(who)], model[i].0, to.name).status() == 204
+          model[i].1 = to
+        }
+        :close(who) => if model.find_where(it => it.1 == who) is some(i) {
+          expect clients[Int(who)].delete(model.remove(i).0).status() == 204
+        }
+        :quit(who) => if clients[Int(who)].delete("/me").status() == 204 {
+          clients[Int(who)] = sign_up(who.name)
+          wait(2s)  // The library cleans up after them in the background.
+        } else {
+          expect model.any(it => it.1 == who)
+        }
+        :crash => {
+          kill()
+          start([])
+        }
+      }
+
+      expect stored_rows("districts").size == model.size
+      expect model.all(((path, who)) => supervises(clients[Int(who)], path))
+    }
+  })
+}
+
+test "someone who sets up a district as they delete their account does just one of those"
+    with scenarios {
+  with_server(() => {
+    (sam, founder) = (sign_up("sam"), each(0, 1))
+    replies = simulate(only: [], () => tasks.map_index(2, i => {
+      if i == founder { sam.post("/districts", two_teams) } else { sam.delete("/me") }
+    }))
+
+    (made, deleted) = (replies[founder], replies[1 - founder])
+    wait(5s)
+    if made.status() == 201 {
+      expect is_still_supervising(deleted) and supervises(sam, made.text_at("id"))
+    } else {
+      expect made.status() == 401 and deleted.status() == 204 and stored_rows("districts") == []
+    }
+  })
+}
+
 test "an old session needs the password to delete the account" with scenarios {
   with_server(() => {
     ann = sign_up("ann")
