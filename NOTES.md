@@ -34,6 +34,8 @@
 16. A district always has exactly one supervisor, and only they can hand it over, even when two
     handovers are sent at once.
 17. A handover changes no result, and moves no night.
+18. Deleting an account never deletes a district, or leaves one without a supervisor, even if it's
+    handed one or sets one up at that moment.
 
 ## Other rules
 - A promoter joins by asking, and sees nothing of the district until the supervisor gives them a
@@ -90,4 +92,5 @@
   removed promoter does. Nothing is done again.
 - A member supervises at most 20 districts, counting those that they were handed, and a district has
   at most 200 promoters, counting those who are waiting for a team.
-- Deleting an account deletes the districts that it supervises, even in the middle of a game.
+- `DELETE /me` asks for the password before it refuses a supervisor. An account that an earlier
+  release deleted still takes its districts with it, if that release stopped before it got to them.

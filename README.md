@@ -83,8 +83,11 @@ to join, so check who is waiting before you give them a team.
 
 ## Handing a district over
 
-Hand a district over before you go on leave, or delete your account. Your successor asks to join, as
-anyone does, so put them on the class list if there is one. Don't give them a team.
+Hand a district over before you go on leave. You can't delete your account while you supervise any,
+even a finished one: `DELETE /me` gets 409 `still_supervising` until each is handed over or deleted.
+
+Your successor asks to join, as anyone does, so put them on the class list if there is one. Don't
+give them a team.
 
 ```sh
 sam=$(join sam)
@@ -93,9 +96,9 @@ call $sue PUT $d/supervisor '{"name":"sam"}'
 ```
 
 That answers 204, at any status and without the supervisor key. Sam can now do all that Sue could,
-and the district counts toward his 20 and is deleted with his account. The game, the teams, the class
-list and the next night stay as they were. Sue is outside it, and only gets it back if she asks to
-join and he hands it to her. So check with your successor what their account's name is.
+and the district counts toward his 20. The game, the teams, the class list and the next night stay as
+they were. Sue is outside it, and only gets it back if she asks to join and he hands it to her. So
+check with your successor what their account's name is.
 
 | Refusal | Why |
 |-|-|
@@ -248,6 +251,8 @@ tested.
   another district.
 - A handover is made whenever the successor is waiting and supervises fewer than 20 districts.
   Otherwise it changes nothing.
+- An account is deleted only if it supervises no district, and that step changes nothing in any
+  district but its promoters. The compiler checks that only src/state.stet can delete an account.
 
 **Proved of a debrief,** taking the team's reports as true:
 - Each stall that was out has exactly one row, which it shares with just those that agree in the
@@ -319,7 +324,8 @@ exactly one supervisor.
 - That a handover finds its successor as a login would, and never a deleted account. Which refusal it
   gives, that only one of two at once is made, and that a replay that has begun is still answered.
 - That each GET sends what's saved, and that only signing up tells whether a name has an account.
-- That deleting an account deletes its districts and its places on teams.
+- That anyone who supervises nothing can delete their account, and that their places go with it. That
+  they can't be handed a district, or set one up, at the same moment.
 - That the counts of passersby are right.
 - That valid requests are accepted, and that each night comes once, through crashes, races and
   outages.

@@ -793,7 +793,7 @@ test "a handover gives the successor the game as it stood, and outlasts a crash"
   })
 }
 
-test "after a handover, the successor runs the district and it goes with their account"
+test "after a handover, the successor runs the district, and only they have to stay"
     with scenarios {
   with_server(() => {
     Class { path, sue, ann, sam, .. } = start_class()
@@ -808,8 +808,7 @@ test "after a handover, the successor runs the district and it goes with their a
     expect sue.delete("/me").status() == 204
     wait(1m)
     expect ann.get("{path}/teams/red/days/4").status() == 200
-    expect sam.delete("/me").status() == 204
-    expect becomes_true(1m, () => ann.get("{path}/teams/red/days/4").status() == 404)
+    expect is_still_supervising(sam.delete("/me"))
   })
 }
 
@@ -944,21 +943,25 @@ test "a district can't be handed to a deleted account, or to the next owner of i
 test "a handover as its successor deletes their account leaves no district unsupervised"
     with scenarios {
   with_server(() => {
-    sue = sign_up("sue")
-    path = add_district(sue)
-    (ann, sam) = (recruit(sue, path, "ann", "red"), applicant(path, "sam"))
+    Course { path, sue, bob, sam, .. } = start_course()
     giver = each(0, 1)
-    statuses = simulate(only: [], () => tasks.map_index(2, i => {
-      (if i == giver { hand_over(sue, path, "sam") } else { sam.delete("/me") }).status()
+    replies = simulate(only: [], () => tasks.map_index(2, i => {
+      if i == giver { hand_over(sue, path, "sam") } else { sam.delete("/me") }
     }))
 
+    (handed, deleted) = (replies[giver], replies[1 - giver])
     wait(1m)
-    expect statuses[1 - giver] == 204
-    if statuses[giver] == 204 {
-      expect ann.get(path).status() == 404
+    supervisor = if handed.status() == 204 {
+      expect is_still_supervising(deleted)
+      sam
     } else {
-      expect statuses[giver] == 404 and places(sue, path) == ["ann:red"] and supervises(sue, path)
+      expect handed.status() == 404 and deleted.status() == 204
+      sue
     }
+
+    expect supervises(supervisor, path)
+    expect places(supervisor, path) == ["ann:blue", "bob:red", "cy:red"]
+    expect bob.get("{path}/teams/red/days/3").status() == 200
   })
 }
 
@@ -1005,7 +1008,8 @@ fn set_up_customer(name: Str) -> Customer {
 
   spare = log_in(name)
   Customer {
-    people: [supervisor, promoter],
+    // Only the last of these supervises nothing, and so can delete their account.
+    people: [supervisor, promoter, recruit(promoter, elsewhere, "{name}-new", "red")],
     leavers: [
       (spare, spare.new_request("POST", "/logout", "")),
       (leaver, supervisor.new_request("DELETE", "{path}/promoters/{name}-blue", "")),
@@ -1153,15 +1157,13 @@ test "a promoter can't tell what the residents are like, or who their friends ar
   })
 }
 
-test "a supervisor's districts go with their account, even in the middle of a game" with scenarios {
+test "a promoter's places go with their account, in every district" with scenarios {
   with_server(() => {
-    Game { path, sue, ann, bo } = start_game()
-    _ = sue.post("{path}/days/1", "")
+    Game { path, sue, bo, .. } = start_game()
+    other = add_district(sue)
+    _ = (ask(bo, other), sue.post("{path}/days/1", ""))
     expect bo.delete("/me").status() == 204
-    expect becomes_true(1m, () => ann.get("{path}/promoters").int_at("promoters.size") == 1)
-    expect sue.delete("/me").status() == 204
-    expect becomes_true(1m, () => ann.get(path).status() == 404)
-    expect ann.get("/teams").int_at("teams.size") == 0
+    expect places(sue, path) == ["ann:red"] and places(sue, other) == []
   })
 }
 

@@ -5,6 +5,7 @@ part state_days, state_rules, state_secrets
 import error
 import server/http
 import server/jobs
+import server/members
 import server/saved_state { Tx }
 import server/store
 import ./access { Dismissal, Founder, Player, Supervisor, Team }
@@ -233,11 +234,31 @@ pub fn State.set_plan(edit self, by: Team, plan: Plan) {
   @plans.put((by.district, by.name), plan)
 }
 
-// Deletes a removed member's districts and seats. The library calls it as that member.
+// Deletes the account of whoever makes this change, and their places in districts.
+pub fn State.delete_account(edit self, edit tx: Tx) {
+  claim identical(self, State { ..old self, seats: @seats })
+  claim if succeeds {
+    every id: Text { @districts.row(id)?.supervisor != old tx.user_id }
+  }
+
+  if @districts.count_by(it => it.supervisor, tx.user_id) > 0 {
+    fail error.conflict("first hand over or delete your districts", code: "still_supervising")
+  }
+
+  @remove_seats(tx.user_id)
+  members.remove_account(edit tx, copy tx.user_id, members.as_self(), database)
+}
+
+fn State.remove_seats(edit self, member: Str) {
+  for key in @seats.all_with_key(it => it.member, member).keys() { @seats.remove(key) }
+}
+
+// The library calls this as a removed member. `delete_account` leaves it nothing to do, but an
+// earlier release let supervisors go, and may have stopped before it had deleted their rows.
 pub fn State.remove_member(edit self, edit tx: Tx, _member_id: Str) {
   for id in @districts.all_with_key(it => it.supervisor, tx.user_id).keys() {
     @remove_district(access.supervisor(self, tx.user_id, id))
   }
 
-  for key in @seats.all_with_key(it => it.member, tx.user_id).keys() { @seats.remove(key) }
+  @remove_seats(tx.user_id)
 }

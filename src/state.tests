@@ -366,7 +366,7 @@ test "a removed promoter's seats are deleted, and nobody else's are" {
   expect state.seats.all().keys() == [("d", "bo")] and state.districts.has("d")
 }
 
-test "a removed member's districts are deleted, and nobody else's are" {
+test "a supervisor whom an earlier release removed loses their districts, and nobody else does" {
   var state = in_setup(), tx = saved_state.fake_tx("sue", Moment.epoch())
   state.districts.insert("e", new_district("bo"))
   state.remove_member(edit tx, "sue")
