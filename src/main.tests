@@ -1312,6 +1312,70 @@ test "an old session needs the password to delete the account" with scenarios {
   })
 }
 
+const plan_a = plan_of([fixtures.stand("red", "Campus Steps", 540, 690, 10, :big_data)])
+const plan_b = plan_of([fixtures.stand("red", "Campus Steps", 540, 690, 12, :big_data)])
+
+fn save_if(promoter: TestClient, if_match: Str, plan_path: Str, body: Str) -> Reply {
+  promoter.with_header("If-Match", if_match).put(plan_path, body)
+}
+
+fn is_plan_changed(reply: Reply) -> Bool {
+  reply.status() == 412 and reply.text_at("error") == "plan_changed"
+}
+
+test "a save with If-Match is refused once a teammate has changed the plan" with scenarios {
+  with_server(() => {
+    Course { path, sue, bob, cy, ann, .. } = start_course()
+    red = "{path}/teams/red/plan"
+    empty = bob.get(red).header("etag")
+    expect cy.get(red).header("etag") == empty
+
+    saved = save_if(bob, empty, red, plan_a)
+    bobs = saved.header("etag")
+    expect saved.status() == 200 and bobs != empty and cy.get(red).header("etag") == bobs
+    expect is_plan_changed(save_if(cy, empty, red, plan_b)) and cy.get(red).body == plan_a
+
+    play_days(sue, path, 4, 4)
+    expect ann.put("{path}/teams/blue/plan", plan_b).status() == 200
+    start([])
+    expect save_if(cy, bobs, red, plan_b).status() == 200
+    for reply in [save_if(cy, "*", red, plan_a), cy.put(red, plan_a)] {
+      expect reply.status() == 200 and reply.header("etag") == bobs
+    }
+  })
+}
+
+test "every other refusal of a plan comes before plan_changed, and none has an ETag"
+    with scenarios {
+  with_server(() => {
+    Course { path, sue, bob, ann, eve, .. } = start_course()
+    (red, made_up) = ("{path}/teams/red/plan", `"made-up"`)
+    expect is_plan_changed(save_if(sue, made_up, red, plan_a))
+    for tag in [bob.get(red).header("etag"), made_up] {
+      for (outsider, status) in [(ann, 403), (eve, 404), (anonymous(), 401)] {
+        caller = outsider.with_header("If-Match", tag)
+        for refused in [caller.get(red), caller.put(red, plan_a)] {
+          expect refused.status() == status and not refused.contains("etag")
+        }
+      }
+    }
+
+    for (body, problem) in [
+      (plan_a.replace("Campus Steps", "Nowhere"), "bad_request"),
+      (plan_a.replace("11:30", "17:01"), "too_many_hours"),
+    ] {
+      refused = save_if(bob, made_up, red, body)
+      expect refused.status() == 400 and refused.text_at("error") == problem
+    }
+
+    early = save_if(sue, made_up, "{add_district(sue)}/teams/red/plan", plan_a)
+    expect early.status() == 409 and early.text_at("error") == "not_started"
+    play_days(sue, path, 4, 10)
+    late = save_if(bob, made_up, red, plan_a)
+    expect late.status() == 409 and late.text_at("error") == "selling_over"
+  })
+}
+
 const right_key = "corners-and-word-2027"
 
 fn with_key(client: TestClient, key: Str) -> TestClient {
