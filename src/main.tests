@@ -1312,8 +1312,10 @@ test "an old session needs the password to delete the account" with scenarios {
   })
 }
 
-const plan_a = plan_of([fixtures.stand("red", "Campus Steps", 540, 690, 10, :big_data)])
-const plan_b = plan_of([fixtures.stand("red", "Campus Steps", 540, 690, 12, :big_data)])
+const stand_a = fixtures.stand("red", "Campus Steps", 540, 690, 10, :big_data)
+const stand_b = fixtures.stand("red", "Campus Steps", 540, 690, 12, :big_data)
+const plan_a = plan_of([stand_a])
+const plan_b = plan_of([stand_b])
 
 fn save_if(promoter: TestClient, if_match: Str, plan_path: Str, body: Str) -> Reply {
   promoter.with_header("If-Match", if_match).put(plan_path, body)
@@ -1373,6 +1375,75 @@ test "every other refusal of a plan comes before plan_changed, and none has an E
     play_days(sue, path, 4, 10)
     late = save_if(bob, made_up, red, plan_a)
     expect late.status() == 409 and late.text_at("error") == "selling_over"
+  })
+}
+
+type Draft = empty | a | b | a_then_b | b_then_a
+
+fn Draft.body(self) -> Text {
+  match self {
+    :empty => plan_of([])
+    :a => plan_a
+    :b => plan_b
+    :a_then_b => plan_of([stand_a, stand_b])
+    :b_then_a => plan_of([stand_b, stand_a])
+  }
+}
+
+// What a save's If-Match lists, unless it has none or it's `*`.
+type Tag = strong(Draft) | weak(Draft) | made_up
+type Tags = List<Tag> where it.size <= 4
+type Condition = absent | star | listed(Tags)
+type Saves = List<(Draft, Condition)> where it.size <= 16
+
+test "a save replaces just the plans that its If-Match names" (saves: Saves) with scenarios {
+  with_server(() => {
+    Course { path, bob, cy, ann, .. } = start_course()
+    red = "{path}/teams/red/plan"
+    etags = Draft.all.map(draft => ann.put("{path}/teams/blue/plan", draft.body()).header("etag"))
+    expect Set.of(etags).size == etags.size
+
+    var current = Draft.empty
+    for i, (draft, condition) in saves {
+      teammate = [bob, cy][i % 2]
+      reply = match condition {
+        :absent => teammate.put(red, draft.body())
+        :star => save_if(teammate, "*", red, draft.body())
+        :listed(tags) => {
+          listed = tags.map(tag => match tag {
+            :strong(it) => etags[Int(it)]
+            :weak(it) => "W/{etags[Int(it)]}"
+            :made_up => `"made,*,up"`
+          })
+
+          save_if(teammate, listed.join(", "), red, draft.body())
+        }
+      }
+
+      if condition is :listed(tags) and not tags.has(:strong(current)) {
+        expect is_plan_changed(reply)
+      } else {
+        expect reply.status() == 200 and reply.header("etag") == etags[Int(draft)]
+        current = draft
+      }
+
+      shown = bob.get(red)
+      expect shown.body == current.body() and shown.header("etag") == etags[Int(current)]
+    }
+  })
+}
+
+test "when two saves name the same plan at once, only one replaces it" with scenarios {
+  with_server(() => {
+    Course { path, bob, cy, .. } = start_course()
+    red = "{path}/teams/red/plan"
+    (empty, teammates, plans) = (bob.get(red).header("etag"), [bob, cy], [plan_a, plan_b])
+    statuses = simulate(only: [], () => {
+      tasks.map_index(2, i => save_if(teammates[i], empty, red, plans[i]).status())
+    })
+
+    expect statuses.sorted() == [200, 412]
+    expect bob.get(red).body == if statuses[0] == 200 { plan_a } else { plan_b }
   })
 }
 
