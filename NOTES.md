@@ -36,6 +36,8 @@
 17. A handover changes no result, and moves no night.
 18. Deleting an account never deletes a district, or leaves one without a supervisor, even if it's
     handed one or sets one up at that moment.
+19. A save with `If-Match` never replaces a plan other than one that it names, even when two are sent
+    at once.
 
 ## Other rules
 - A promoter joins by asking, and sees nothing of the district until the supervisor gives them a
@@ -59,6 +61,10 @@
 - Someone outside a district gets 404 for it. A promoter who tries what they may not gets 403.
 - A district's setup can't be changed. Its town can be replaced until the game starts.
 - A plan counts from the next day that's played, and can't be changed after the last selling day.
+- A plan's 412 `plan_changed` comes after every other refusal. An empty `If-Match` or a weak tag
+  matches nothing, and other conditional headers are ignored.
+- A save that's repeated with its `Idempotency-Key` gets its first reply and `ETag`, whatever its
+  `If-Match`, and saves nothing.
 - A stall is open from `opens` until just before `closes`, within one day. Stalls may share a corner.
   Chance decides which one a passerby sees first, and who is first of those in the same minute.
 - A route may end at 24:00. That stop is counted in hour 24, and no stall can meet it.

@@ -71,7 +71,7 @@ need. There are also `POST /logout`, `DELETE /me` and `GET /healthz`. An error i
 | `PUT …/supervisor` | supervisor | Hands the district over to the promoter with that `name`, who has to be waiting for a team |
 | `POST …/start` | supervisor | Fixes the town, and lets teams plan |
 | `GET …/corners` | players | How many pass each corner in each hour |
-| `PUT`, `GET …/teams/:team/plan` | that team, supervisor | Up to 4 `stalls`, each with a `corner`, `opens`, `closes`, `offer` and `talk_minutes` (1 to 60). It stands until it's changed |
+| `PUT`, `GET …/teams/:team/plan` | that team, supervisor | Up to 4 `stalls`, each with a `corner`, `opens`, `closes`, `offer` and `talk_minutes` (1 to 60). It stands until it's changed. Both send an `ETag`, and `PUT` takes `If-Match` |
 | `POST …/days/:day` | supervisor | Plays the next day now |
 | `GET …/teams/:team/days`, `…/days/:day` | that team, supervisor | Each day's totals, or one day's crowds, sign-ups, cancellations and word of mouth |
 | `GET …/teams/:team/debrief` | that team, supervisor | What came of each stall's sign-ups, `?through=` a day and grouped `?by=` `stall`, `corner`, `offer` or `talk_minutes` |
@@ -80,6 +80,25 @@ need. There are also `POST /logout`, `DELETE /me` and `GET /healthz`. An error i
 
 A class list goes by names, which nothing confirms. Whoever signs up first with a listed name can ask
 to join, so check who is waiting before you give them a team.
+
+## Sharing a plan
+
+Teammates share one plan, and a `PUT` replaces all of it. So that you don't wipe out someone's change,
+send the `ETag` of the plan that you read as `If-Match`, with its quotes. While there's a selling day
+left in the game above:
+
+```sh
+plan=127.0.0.1:8080$d/teams/red/plan
+etag=$(curl -s $plan -H "Authorization: Bearer $ann" -o /dev/null -w '%header{etag}')
+curl -s -X PUT $plan -H "Authorization: Bearer $ann" -H "If-Match: $etag" --json '{"stalls":[]}'
+```
+
+If the plan is no longer that one, you get 412 `plan_changed` and nothing is saved. Read it again, and
+make your change to that. A save that works sends the new `ETag`. One with `If-Match: *`, or without
+the header, replaces whatever is there.
+
+An `ETag` depends only on the stalls and their order, so it outlasts nights and restarts, and comes
+back if the plan does. A team that hasn't planned has the empty plan's.
 
 ## Handing a district over
 
@@ -247,6 +266,8 @@ data that was saved before the rule was added, or of whether a route saves what 
 **Proved of single steps.** That each route hands its step the right plan, list or account is only
 tested.
 - A plan passes its check whenever its corners exist and it fits the team's hours.
+- A save with `If-Match` replaces only a plan that the header matches, and a refused one changes
+  nothing. What a header matches, and that different plans have different `ETag`s, is only tested.
 - Clearing out those who aren't on a new class list removes nobody who is listed, has a team or is in
   another district.
 - A handover is made whenever the successor is waiting and supervises fewer than 20 districts.

@@ -1317,8 +1317,9 @@ const stand_b = fixtures.stand("red", "Campus Steps", 540, 690, 12, :big_data)
 const plan_a = plan_of([stand_a])
 const plan_b = plan_of([stand_b])
 
+// The client would leave out an empty header, so this adds a space, which HTTP drops.
 fn save_if(promoter: TestClient, if_match: Str, plan_path: Str, body: Str) -> Reply {
-  promoter.with_header("If-Match", if_match).put(plan_path, body)
+  promoter.with_header("If-Match", "{if_match} ").put(plan_path, body)
 }
 
 fn is_plan_changed(reply: Reply) -> Bool {
@@ -1375,6 +1376,30 @@ test "every other refusal of a plan comes before plan_changed, and none has an E
     play_days(sue, path, 4, 10)
     late = save_if(bob, made_up, red, plan_a)
     expect late.status() == 409 and late.text_at("error") == "selling_over"
+  })
+}
+
+test "If-Match is a save's only condition, and an empty one names no plan" with scenarios {
+  with_server(() => {
+    Course { path, bob, .. } = start_course()
+    red = "{path}/teams/red/plan"
+    other = bob.with_header("If-None-Match", "*").with_header("If-Unmodified-Since", "never")
+    etag = other.put(red, plan_a).header("etag")
+    expect is_plan_changed(save_if(bob, "", red, plan_b))
+    expect save_if(other, etag, red, plan_b).status() == 200 and other.get(red).body == plan_b
+  })
+}
+
+test "a save that's repeated with its idempotency key gets its first reply" with scenarios {
+  with_server(() => {
+    Course { path, bob, cy, .. } = start_course()
+    (red, keyed) = ("{path}/teams/red/plan", bob.with_header("Idempotency-Key", "a"))
+    empty = bob.get(red).header("etag")
+    first = save_if(keyed, empty, red, plan_a)
+    expect cy.put(red, plan_b).status() == 200
+    again = save_if(keyed, empty, red, plan_a)
+    expect again.status() == 200 and again.header("etag") == first.header("etag")
+    expect bob.get(red).body == plan_b
   })
 }
 

@@ -1,6 +1,8 @@
 // A team's plan for the day: where its stalls stand, when, and what they offer.
+import codec
 import error
 import json { Json }
+import sha256
 import ./clock_time { ClockTime }
 import ./district { Name, StallHours }
 import ./town { Need, Town }
@@ -26,6 +28,16 @@ pub data Stall {
 pub type Stalls = List<Stall> where it.size <= 4
 
 pub data Plan is Json { stalls: Stalls }
+
+// The value for an ETag header, with its quotes.
+pub fn Plan.etag(self) -> Text { "\"{codec.hex(sha256.sha256(json.encode(self)))}\"" }
+
+// Whether an If-Match header is `*`, or lists this plan's ETag. A weak one never matches.
+// `Request.check_preconditions` would also obey other headers, and refuse a long list.
+pub fn Plan.matches(self, if_match: [u8]) -> Bool {
+  etag = @etag()
+  if_match == "*" or if_match.split(',').any(listed => listed.trim() == etag.bytes)
+}
 
 // Fails with a 400 unless the plan fits the town and the team's hours.
 pub fn Plan.check(self, town: Town, hours: StallHours) {

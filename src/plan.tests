@@ -29,3 +29,33 @@ test "a stall is open for at least one talk" {
   expect plan_of([("Pier", "08:00", "08:10")]).stalls.size == 1
   expect plan_of([("Pier", "08:00", each("07:00", "08:00", "08:09"))]) fails json.Error { .. }
 }
+
+test "two plans share an ETag just when they have the same stalls" (one: Plan, other: Plan) {
+  expect (one.etag() == other.etag()) == (one == other)
+  expect json.decode<Plan>(json.pretty(json.encode(one), "  ")).etag() == one.etag()
+}
+
+test "a change to any part of a stall changes the ETag" {
+  plan = plan_of([("Pier", "08:00", "09:00")])
+  (was, now) = each(
+    ("Pier", "pier"),
+    ("08:00", "08:01"),
+    ("09:00", "09:01"),
+    ("big_data", "free_gift"),
+    ("10", "11"),
+  )
+
+  expect json.decode<Plan>(json.encode(plan).replace(was, now)).etag() != plan.etag()
+}
+
+test "If-Match names a plan by a star alone, or by its whole tag in a list" {
+  plan = Plan { stalls: [] }
+  (tag, many) = (plan.etag(), `"other",`.repeat(1_000))
+  for named in ["*", tag, ",\t{tag} ,", "W/{tag}, \"a,b\",{tag}", many + tag] {
+    expect plan.matches(named)
+  }
+
+  for other in ["", ",", `"*"`, `"a,*,b"`, "W/{tag}", tag.replace(`"`, ""), tag.upper_ascii()] {
+    expect not plan.matches(other)
+  }
+}

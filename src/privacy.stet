@@ -36,7 +36,7 @@ fn reply_to(state: State, caller: SignedIn<Text>, get: Get) -> http.Response {
     :class_list(id) => http.json_of(200, replies.class_list(state, member, id))
     :layout(id) => http.json_of(200, replies.layout(state, member, id))
     :corners(id) => http.json_of(200, replies.corners(state, member, id))
-    :team_plan(id, team) => http.json_of(200, replies.team_plan(state, member, id, team))
+    :team_plan(id, team) => replies.with_etag(replies.team_plan(state, member, id, team))
     :history(id, team) => http.json_of(200, replies.history(state, member, id, team))
     :day_report(id, team, day) => {
       http.json_of(200, replies.day_report(state, member, id, team, day))

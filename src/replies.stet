@@ -75,6 +75,10 @@ pub fn team_plan(state: State, member: Str, id: Str, team: Str) -> Plan {
   state.plan(access.team(state, member, id, team))
 }
 
+pub fn with_etag(plan: Plan) -> http.Response {
+  http.json_of(200, plan).header("etag", plan.etag())
+}
+
 pub data DaySummary { day: Int, sign_ups: Int, cancellations: Int, tally: Tally }
 pub data History is Json { days: List<DaySummary> }
 

@@ -223,7 +223,11 @@ pub fn State.plan(self, by: Team) -> Plan {
   @plans.get((by.district, by.name)) else Plan { stalls: [] }
 }
 
-pub fn State.set_plan(edit self, by: Team, plan: Plan) {
+// `if_match` is the request's If-Match header, if it has one.
+pub fn State.set_plan(edit self, by: Team, plan: Plan, if_match: List<u8>?) {
+  claim if succeeds and if_match is some(header) { (old self).plan(by).matches(header) }
+  claim if succeeds { @plan(by) == plan } else { identical(self, old self) }
+
   row = @district_of(by.district)
   row.check_playing()
   if not row.setup.sells_after(@market_of(by.district).days_played) {
@@ -231,6 +235,10 @@ pub fn State.set_plan(edit self, by: Team, plan: Plan) {
   }
 
   plan.check(@town_of(by.district), row.setup.stall_hours)
+  if if_match is some(header) and not @plan(by).matches(header) {
+    fail error.new(412, "the plan has changed, so read it again", code: "plan_changed")
+  }
+
   @plans.put((by.district, by.name), plan)
 }
 

@@ -4,6 +4,7 @@ import server/verbs { Verbs }
 import ../access
 import ../plan { Plan }
 import ../privacy
+import ../replies
 import ../state { database }
 
 pub fn add_routes(edit router: http.Router<Text>) {
@@ -24,8 +25,9 @@ fn replace_plan(
   team: Str,
   plan: Plan,
 ) -> Response {
+  if_match = request.header_bytes("if-match")
   database.write(request, caller, (state, tx) => {
-    state.set_plan(access.team(state, tx.user_id, id, team), plan)
-    http.json_of(200, plan)
+    state.set_plan(access.team(state, tx.user_id, id, team), plan, if_match)
+    replies.with_etag(plan)
   })
 }
