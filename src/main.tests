@@ -1472,6 +1472,44 @@ test "when two saves name the same plan at once, only one replaces it" with scen
   })
 }
 
+fn with_repeat_key(client: TestClient, key: Str) -> TestClient {
+  client.with_header("Idempotency-Key", key)
+}
+
+fn disk_files() -> Map<Text, List<u8>> { main_host().edit_disk(disk => copy disk.files) }
+
+test "asking again and again, each time with a new key, saves nothing" with scenarios {
+  set_time_limit(120s)
+  with_server(() => {
+    Course { path, sam, .. } = start_course()
+    (rows, files) = (stored_rows(), disk_files())
+    for i in 0..2_000 {
+      expect ask(with_repeat_key(sam, "key-{i}"), path).status() == 204
+    }
+
+    expect stored_rows().size == rows.size
+    expect disk_files() == files
+  })
+}
+
+test "asking and leaving are done afresh under a used key, but a removal isn't" with scenarios {
+  with_server(() => {
+    Course { path, sue, sam, eve, .. } = start_course()
+    for name in ["eve", "EVE", "eve"] {
+      expect ask(with_repeat_key(eve, "a"), path).status() == 204 and places(sue, path).has("eve")
+      expect with_repeat_key(eve, "b").delete("{path}/promoters/{name}").status() == 204
+      expect not places(sue, path).has("eve")
+    }
+
+    expect with_repeat_key(eve, "b").delete("{path}/promoters/eve").status() == 404
+
+    expect with_repeat_key(sue, "c").delete("{path}/promoters/sam").status() == 204
+    expect not places(sue, path).has("sam") and ask(sam, path).status() == 204
+    expect with_repeat_key(sue, "c").delete("{path}/promoters/sam").status() == 204
+    expect places(sue, path).has("sam")
+  })
+}
+
 const right_key = "corners-and-word-2027"
 
 fn with_key(client: TestClient, key: Str) -> TestClient {
