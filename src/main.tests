@@ -1510,6 +1510,37 @@ test "asking and leaving are done afresh under a used key, but a removal isn't" 
   })
 }
 
+fn rows_but_seats() -> List<scenarios.StoredRow> { stored_rows().filter(it => it.table != "seats") }
+
+// This finds the routes by itself, so it covers any that are added.
+test "all that a stranger can leave in a district is their place, whatever keys they send"
+    with scenarios {
+  with_server(() => {
+    Course { path, eve, .. } = start_course()
+    (rows, is_waiting) = (rows_but_seats(), each(false, true))
+    for i, (method, pattern) in scenarios.served_routes() {
+      rest = pattern.strip_prefix("/districts/:id") else continue
+      for j, part in scenarios.fill_in_path(rest, ["eve", "EVE", "sam", "red", "4"]) {
+        _ = if is_waiting { ask(eve, path) } else { eve.delete("{path}/promoters/eve") }
+        _ = with_repeat_key(eve, "key-{i}-{j}").call(method, "{path}{part}", "")
+      }
+
+      expect rows_but_seats().count(row => not rows.has(row)) == 0
+    }
+  })
+}
+
+test "asking and leaving ignore a key that's malformed, or was used for another write"
+    with scenarios {
+  with_server(() => {
+    Course { path, sue, bob, .. } = start_course()
+    expect with_repeat_key(bob, "used").put("{path}/teams/red/plan", plan_a).status() == 200
+    keyed = with_repeat_key(bob, each("used", "x".repeat(9_000), "caf\u{e9} \"au lait"))
+    expect keyed.delete("{path}/promoters/bob").status() == 204 and ask(keyed, path).status() == 204
+    expect places(sue, path) == ["ann:blue", "bob", "cy:red", "sam"]
+  })
+}
+
 const right_key = "corners-and-word-2027"
 
 fn with_key(client: TestClient, key: Str) -> TestClient {
