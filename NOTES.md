@@ -38,6 +38,7 @@
     handed one or sets one up at that moment.
 19. A save with `If-Match` never replaces a plan other than one that it names, even when two are sent
     at once.
+20. Asking again to join, while one has a place, adds nothing to what the server keeps.
 
 ## Other rules
 - A promoter joins by asking, and sees nothing of the district until the supervisor gives them a
@@ -95,7 +96,7 @@
   the same 404 for any name that isn't among the promoters, 409 `successor_on_team`, and 409
   `successor_full`.
 - A former supervisor who repeats a write with its `Idempotency-Key` gets its first reply, as a
-  removed promoter does. Nothing is done again.
+  removed promoter does. Nothing is done again, except for asking to join and leaving.
 - A member supervises at most 20 districts, counting those that they were handed, and a district has
   at most 200 promoters, counting those who are waiting for a team.
 - `DELETE /me` asks for the password before it refuses a supervisor. An account that an earlier

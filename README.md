@@ -19,6 +19,11 @@ set up a district. The server won't start with a shorter or an empty one. The ke
 else: anyone can still make an account or be handed a district, and those who already have districts
 keep running them.
 
+A write that's repeated within a day with the same `Idempotency-Key` gets its first reply. Asking to
+join and leaving a district yourself ignore that header: each is carried out afresh, and nothing is
+kept for its key. But accounts, and the repeats of other writes, still take memory. So someone who
+makes many accounts, or a player who sends many writes with new keys, can still fill it.
+
 Here is a whole game on a server without a key, with curl and Python:
 
 ```sh
@@ -347,6 +352,8 @@ exactly one supervisor.
 - That each GET sends what's saved, and that only signing up tells whether a name has an account.
 - That anyone who supervises nothing can delete their account, and that their places go with it. That
   they can't be handed a district, or set one up, at the same moment.
+- That asking again to join saves nothing, and that someone who has only a district's id can save
+  nothing there but their place.
 - That the counts of passersby are right.
 - That valid requests are accepted, and that each night comes once, through crashes, races and
   outages.

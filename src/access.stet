@@ -3,7 +3,7 @@
 import error
 import settings
 import server/http
-import ./state { State }
+import ./state { database, State }
 import ./supervisor_key { SupervisorKey }
 
 // The caller may set up a district.
@@ -80,4 +80,9 @@ pub fn dismissal(state: State, member: Str, district: Str, promoter: Text?) -> D
 
   if promoter != member { _ = supervisor(state, member, district) }
   Dismissal { district, promoter: error.found(promoter) }
+}
+
+// An account keeps its name, so this can be asked before a change begins.
+pub fn is_own_name(caller: http.SignedIn<Text>, name: Str) -> Bool {
+  database.members().any_by_name(name)?.id == caller.id
 }

@@ -2,6 +2,7 @@
 import error
 import json { Json }
 import server/http { Request, Response, SignedIn }
+import server/rules
 import server/saved_state { Tx }
 import server/verbs { Verbs }
 import ../access
@@ -28,8 +29,9 @@ fn list(caller: SignedIn<Text>, request: Request, id: Str) -> Response {
   privacy.reply(caller, request, :promoters(id))
 }
 
+// Anyone with a district's id can ask and leave without end, so neither keeps an idempotency key.
 fn ask_to_join(caller: SignedIn<Text>, request: Request, id: Str) -> Response {
-  database.write(request, caller, (state, tx) => {
+  database.write(request, rules.caller(caller).ignore_idempotency_key(), (state, tx) => {
     state.ask_to_join(tx, id)
     http.empty(204)
   })
@@ -48,7 +50,9 @@ fn seat(caller: SignedIn<Text>, request: Request, id: Str, name: Str, new: NewSe
 }
 
 fn unseat(caller: SignedIn<Text>, request: Request, id: Str, name: Str) -> Response {
-  database.write(request, caller, (state, tx) => {
+  actor = rules.caller(caller)
+  by = if access.is_own_name(caller, name) { actor.ignore_idempotency_key() } else { actor }
+  database.write(request, by, (state, tx) => {
     state.unseat(access.dismissal(state, tx.user_id, id, member_named(tx, name)))
     http.empty(204)
   })
