@@ -1,5 +1,6 @@
 // These tests run the real server on a simulated network, disk and clock.
 import json
+import shlex
 import tasks
 import server/access_test { Customer }
 import server/request_search
@@ -1627,5 +1628,37 @@ test "a key under 16 bytes stops the server before it opens its data" with scena
     expect ran.exit_code == 2 and said.contains("SUPERVISOR_KEY")
     expect key.is_empty() or not said.contains(key)
     expect main_host().edit_disk(disk => disk.files.is_empty())
+  })
+}
+
+fn start_with_key(key: Str) -> scenarios.HostProcess {
+  scenarios.start_command("PORT=8090 SUPERVISOR_KEY={shlex.join([key])}")
+}
+
+test "a key that no header can hold stops the server, which says why" with scenarios {
+  scenarios.run(main, autostart: false, () => {
+    (key, reason) = each(
+      (" 0123456789abcdef", "space or a tab"),
+      ("0123456789abcdef ", "space or a tab"),
+      ("\t0123456789abcdef", "space or a tab"),
+      ("0123456789abcdef\t", "space or a tab"),
+      ("0123456789abcdef\n", "control character"),
+      ("0123456789abcdef\r", "control character"),
+      ("01234567\n89abcdef", "control character"),
+    )
+
+    server = start_with_key(key)
+    expect server.wait_for_exit(5s) == 2
+    said = server.stdout() + server.stderr()
+    expect said.contains("SUPERVISOR_KEY") and said.contains(reason)
+    expect not said.contains("01234567") and not said.contains("89abcdef")
+    expect disk_files().is_empty()
+  })
+}
+
+test "a key may have a space or a tab inside it" with scenarios {
+  key = each("01234567 89abcdef", "01234567\t89abcdef")
+  scenarios.run(main, settings: ["SUPERVISOR_KEY={key}"], () => {
+    expect with_key(sign_up("sue"), key).post("/districts", two_teams).status() == 201
   })
 }
