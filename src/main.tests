@@ -1662,3 +1662,28 @@ test "a key may have a space or a tab inside it" with scenarios {
     expect with_key(sign_up("sue"), key).post("/districts", two_teams).status() == 201
   })
 }
+
+// No variable can hold a NUL. Past ASCII, these reach Unicode's own controls and spaces.
+test "the server starts with just those keys that a supervisor can send" with scenarios {
+  set_time_limit(120s)
+  with_server(() => {
+    (sue, at) = (sign_up("sue"), each(0, 8, 16))
+    kill()
+    for byte in u8(1)..=0xa1 {
+      var key = "0123456789abcdef"
+      key.insert(at, "{Char(byte)}")
+      server = start_with_key(key)
+      exit_code = server.wait_for_exit(100ms)
+      if exit_code is none {
+        made = with_key(sue, key).post("/districts", two_teams)
+        expect made.status() == 201
+        expect sue.delete("/districts/{made.text_at("id")}").status() == 204
+        server.signal(:kill)
+      }
+
+      // This is HTTP's grammar for a header's value.
+      fits = byte is '!'..='~' | 0x80..=0xff or (byte is ' ' | '\t' and at == 8)
+      expect exit_code == if fits { none } else { some(2) }
+    }
+  })
+}
