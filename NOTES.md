@@ -53,8 +53,7 @@
 - Only setting up a district needs the supervisor key, so changing it takes no district away, and
   someone without it can be handed one. A missing key and a wrong one get the same 403
   `supervisor_key`, after any 401 or 400.
-- HTTP drops spaces at the ends of a header, so nobody can send a key that starts or ends with one.
-  A request with two `Supervisor-Key` headers gets 400, if the server has a key.
+- A request with two `Supervisor-Key` headers gets 400, if the server has a key.
 - A promoter may play in several districts, since each is a game of its own.
 - An account's name may be an email address. Nothing confirms it, or any other name, so a supervisor
   should ask a promoter what theirs is before giving it a team.

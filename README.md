@@ -15,9 +15,10 @@ and `HOSTS` lists the names that it's called by.
 **Set `SUPERVISOR_KEY` before others can reach the server.** Without it anyone may set up districts,
 and a few accounts' games can fill its memory. Choose a random key of at least 16 bytes, as by
 `openssl rand -hex 16`, and give it to your supervisors, who send it in a `Supervisor-Key` header to
-set up a district. The server won't start with a shorter or an empty one. The key limits nothing
-else: anyone can still make an account or be handed a district, and those who already have districts
-keep running them.
+set up a district. The server won't start with a shorter or an empty one, or with one that can't be
+sent: a key that begins or ends with a space or a tab, or has a line break or any other ASCII control
+character but a tab. The key limits nothing else: anyone can still make an account or be handed a
+district, and those who already have districts keep running them.
 
 A write that's repeated within a day with the same `Idempotency-Key` gets its first reply. Asking to
 join and leaving a district yourself ignore that header: each is carried out afresh, and nothing is
@@ -338,8 +339,8 @@ exactly one supervisor.
 - That listed names match accounts as they do at login, by comparing the two on every letter that has
   another case or form, and on random mixtures. That those who are listed may ask, that a name can't
   be listed twice, and that the replies to writes don't give away who else is listed.
-- That `SUPERVISOR_KEY` is read and required, that a short one stops the server, and that the key
-  reaches no reply, log or file.
+- That `SUPERVISOR_KEY` is read and required, that the server stops if it's short or can't be sent,
+  and that the key reaches no reply, log or file.
 - The rest of a debrief: its other totals, which reason a cancellation is under, the order of rows
   that tie, and that it covers the days that were asked for. Random games compare its fates with the
   residents' own contracts.
