@@ -367,6 +367,54 @@ test "promoters can count passersby, but only the supervisor sees or sets the to
   })
 }
 
+// The only resident passes the station at 23:00, and again at this time.
+fn late_walk(last: Str) -> Text {
+  route =
+    `[{"corner":"Station","at":"23:00"},{"corner":"Station","at":"LAST"}]`.replace("LAST", last)
+  `{"corners":["Station"],"residents":[{"name":"Ada","need":"calls","route":ROUTE}]}`.replace(
+    "ROUTE",
+    route,
+  )
+}
+
+test "a route may end at 23:59 but not at 24:00, when a stall may still close" with scenarios {
+  with_server(() => {
+    sue = sign_up("sue")
+    path = add_district(sue)
+    refused = sue.put("{path}/town", late_walk("24:00"))
+    expect refused.status() == 400 and refused.text_at("field") == "residents[0].route[1].at"
+    expect sue.get("{path}/corners").text_at("error") == "no_town"
+
+    expect sue.put("{path}/town", late_walk("23:59")).status() == 204
+    _ = sue.post("{path}/start", "")
+    last_stall = plan_of([fixtures.stand("red", "Station", 1410, 1440, 10)])
+    expect sue.put("{path}/teams/red/plan", last_stall).status() == 200
+    play_days(sue, path, 1, 1)
+    expect sue.get("{path}/teams/red/days/1").int_at("stalls.0.passed") == 1
+  })
+}
+
+// A release that accepted stops at 24:00 saved this game of Sue's in a scene, after its first day.
+// Each line of the replies has a path, and what that release sent for it once the game was over.
+const midnight_game = embed "../golden/midnight/data/"
+const midnight_replies: [u8] = embed "../golden/midnight/replies.txt"
+
+test "a saved game with stops at 24:00 opens, and plays on to the same results" with scenarios {
+  scenarios.run(main, autostart: false, () => {
+    for (name, bytes) in midnight_game { scenarios.write_file("data/{name}", bytes) }
+    start([])
+    sue = log_in("sue")
+    path = "/districts/{sue.get("/districts").text_at("districts.0.id")}"
+    play_days(sue, path, 2, 5)
+    for line in midnight_replies.utf8_lossy().lines() {
+      (part, body) = line.cut(' ')
+      expect sue.get("{path}/{part}").body == body
+    }
+
+    expect replay_of(sue, path, `{"runs":1}`)[1].scores == [0]
+  })
+}
+
 const station_plan = `
   {"stalls": [
     {"corner": "Station", "opens": "08:00", "closes": "15:00",
