@@ -75,3 +75,17 @@ test "a line agrees with a diary" (passersby: List<(Small, Small)>, opens: Small
   street = play_eagerly(people, [stand("red", "Pier", opens, closes, talk_minutes)])
   expect street.beginnings() == expected
 }
+
+test "a stall can meet everyone whom a town counts as passing, at any time of day" {
+  var accepted = 0
+  for minute in 0..=1440 {
+    place = town_of([walker([("Pier", minute)])]) catch _ { continue }
+    var rng = random.new(0)
+    street = play(place, [stand("red", "Pier", 0, 1440, 1)], edit rng, (_, _) => 100)
+    expect street.crowds[0].passed == place.footfall()[0].hours.sum(hour => hour.passersby)
+    expect street.beginnings() == [some(minute)]
+    accepted += 1
+  }
+
+  expect accepted == 24 * 60
+}
