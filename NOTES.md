@@ -67,7 +67,8 @@
   `If-Match`, and saves nothing.
 - A stall is open from `opens` until just before `closes`, within one day. Stalls may share a corner.
   Chance decides which one a passerby sees first, and who is first of those in the same minute.
-- A route may end at 24:00. That stop is counted in hour 24, and no stall can meet it.
+- A town that was saved with a stop at 24:00 still plays, though it can't be set again. That stop is
+  counted in hour 24, and no stall can meet it.
 - A talk doesn't hold up a walk. Someone who is still at one stall is counted as passing the next at
   their usual time, though they can't stop there.
 - Friendship is mutual. Names of corners and residents have up to 60 bytes, and must match exactly.

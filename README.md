@@ -133,8 +133,9 @@ check with your successor what their account's name is.
 
 ## The game
 
-A resident has a `route` of up to 12 stops and a `need`: `calls`, `data` or `family`. The offers
-`cheap_calls`, `big_data` and `family_plan` each suit one need, and `free_gift` suits none.
+A resident has a `route` of up to 12 stops, from 00:00 to 23:59, and a `need`: `calls`, `data` or
+`family`. A stall may close as late as 24:00. The offers `cheap_calls`, `big_data` and `family_plan`
+each suit one need, and `free_gift` suits none.
 
 - **Stopping.** A passerby stops with the chance of their `curiosity` (default 30%), and 20 points
   more for a gift. A team's own customers don't stop, and a rival's stop less the happier they are.
@@ -355,7 +356,8 @@ exactly one supervisor.
   they can't be handed a district, or set one up, at the same moment.
 - That asking again to join saves nothing, and that someone who has only a district's id can save
   nothing there but their place.
-- That the counts of passersby are right.
+- That the counts of passersby are right, and that a stall can meet every stop in a new town. That a
+  game which was saved with stops at 24:00 plays on as before.
 - That valid requests are accepted, and that each night comes once, through crashes, races and
   outages.
 

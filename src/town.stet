@@ -57,6 +57,11 @@ pub fn Town.new(layout: Layout) -> Town {
     if resident.route.find_where(stop => not corners.has(stop.corner)) is some(j) {
       fail invalid("residents[{i}].route[{j}].corner", "isn't one of the corners")
     }
+
+    // No stall is open at 24:00. `Route` can't refuse it, since older saved towns have such stops.
+    if resident.route.find_where(stop => stop.at.hour() == 24) is some(j) {
+      fail invalid("residents[{i}].route[{j}].at", "must be before 24:00")
+    }
   }
 
   var friendships = Set<(Size, Size)>()

@@ -43,3 +43,13 @@ test "nobody walks back in time, or is in two places at once" {
   layout = two_friends.replace("08:59", each("07:59", "08:00"))
   expect json.decode<Layout>(layout) fails json.Error { path: "residents[0].route", .. }
 }
+
+test "the first stop at 24:00 is the field at fault" {
+  bens = two_friends.replace("08:30", "24:00")
+  for (layout, field) in [
+    (bens, "residents[1].route[0].at"),
+    (bens.replace("08:59", "24:00"), "residents[0].route[1].at"),
+  ] {
+    expect Town(json.decode<Layout>(layout)) fails e and error.field_of(e) == field
+  }
+}
