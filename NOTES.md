@@ -99,5 +99,7 @@
   removed promoter does. Nothing is done again, except for asking to join and leaving.
 - A member supervises at most 20 districts, counting those that they were handed, and a district has
   at most 200 promoters, counting those who are waiting for a team.
-- `DELETE /me` asks for the password before it refuses a supervisor. An account that an earlier
-  release deleted still takes its districts with it, if that release stopped before it got to them.
+- `DELETE /me` asks for the password before it refuses a supervisor. A member's first 100 places go
+  with their account, and any others a moment later.
+- An account that an earlier release deleted still takes its districts with it, if that release
+  stopped before it got to them.

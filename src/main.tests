@@ -168,6 +168,10 @@ test "a promoter's districts come in pages, and a supervisor has at most 20" wit
 
     expect listed.sorted() == joined.sorted() and not ann.get(next).body.contains("next")
     expect bo.get(next).int_at("teams.size") == 0
+
+    // She has more places than go in the same change as her account.
+    expect ann.delete("/me").status() == 204
+    expect becomes_true(5s, () => stored_rows("seats").is_empty())
   })
 }
 

@@ -253,20 +253,20 @@ pub fn State.delete_account(edit self, edit tx: Tx) {
     fail error.conflict("first hand over or delete your districts", code: "still_supervising")
   }
 
-  @remove_seats(tx.user_id)
+  // A large change fails when memory is short, so any more places are left to `remove_member`.
+  for key in @seats.all_with_key(it => it.member, tx.user_id).limit(100).keys() {
+    @seats.remove(key)
+  }
+
   members.remove_account(edit tx, copy tx.user_id, members.as_self(), database)
 }
 
-fn State.remove_seats(edit self, member: Str) {
-  for key in @seats.all_with_key(it => it.member, member).keys() { @seats.remove(key) }
-}
-
-// The library calls this as a removed member. `delete_account` leaves it nothing to do, but an
-// earlier release let supervisors go, and may have stopped before it had deleted their rows.
+// Deletes what's left of a removed member's rows. The library calls it as that member. They have
+// districts only if an earlier release removed them, and stopped before it had got this far.
 pub fn State.remove_member(edit self, edit tx: Tx, _member_id: Str) {
   for id in @districts.all_with_key(it => it.supervisor, tx.user_id).keys() {
     @remove_district(access.supervisor(self, tx.user_id, id))
   }
 
-  @remove_seats(tx.user_id)
+  for key in @seats.all_with_key(it => it.member, tx.user_id).keys() { @seats.remove(key) }
 }
