@@ -1,11 +1,7 @@
 # Notes
 
 ## Open questions
-- Should a promoter who has a team be able to take a district over? The handover's ticket lets the
-  successor be anyone that `GET …/promoters` lists, and keeps each team's promoters as they were.
-  But someone who supervised from a team would see its rivals' plans and the town, and could play a
-  day early, against rules 7 and 9. So that handover gets 409 `successor_on_team`, and they have to
-  leave and ask again first. The other way would be to take them off their team as they take over.
+None.
 
 ## What must always hold
 1. A resident signs up only at a stall that they pass while it's open.

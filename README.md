@@ -18,7 +18,9 @@ and a few accounts' games can fill its memory. Choose a random key of at least 1
 set up a district. The server won't start with a shorter or an empty one, or with one that can't be
 sent: a key that begins or ends with a space or a tab, or has a line break or any other ASCII control
 character but a tab. The key limits nothing else: anyone can still make an account or be handed a
-district, and those who already have districts keep running them.
+district, and those who already have districts keep running them. Nor does it cap how many are set
+up. A member supervises at most 20 at once, but by handing them over a key holder can set up any
+number in all.
 
 A write that's repeated within a day with the same `Idempotency-Key` gets its first reply. Asking to
 join and leaving a district yourself ignore that header: each is carried out afresh, and nothing is
@@ -61,6 +63,9 @@ call $sue POST $d/replays '{"runs":5,"changes":[{"team":"red","from_day":4,"stal
 `POST /join` and `POST /login` take a `name` and a `password`, and return the `token` that the others
 need. There are also `POST /logout`, `DELETE /me` and `GET /healthz`. An error is
 `{"error", "message"}`, with the `field` at fault if there is one. Below, `…` is `/districts/:id`.
+
+A password can't be changed or reset. So a supervisor who forgets theirs can't hand their districts
+over once their session ends, and nobody else can.
 
 | Route | Who | What |
 |-|-|-|
@@ -122,8 +127,10 @@ call $sue PUT $d/supervisor '{"name":"sam"}'
 
 That answers 204, at any status and without the supervisor key. Sam can now do all that Sue could,
 and the district counts toward his 20. The game, the teams, the class list and the next night stay as
-they were. Sue is outside it, and only gets it back if she asks to join and he hands it to her. So
-check with your successor what their account's name is.
+they were. Sue is outside it, though she may ask to join and be given a team.
+
+A handover goes by name, and is final: Sue only gets the district back if she asks to join and Sam
+hands it to her. So check with your successor what their account's name is.
 
 | Refusal | Why |
 |-|-|
@@ -195,8 +202,9 @@ with those of a replay without it, and not single runs, since other stalls also 
 other teams keep their real stalls, and don't react.
 
 A replay saves nothing. The same request always gets the same scores, so change `dice` for new ones.
-The server works on one replay at a time, and answers another with 503 `busy`. The largest takes about
-a minute, so let any proxy in front of the server wait that long. One is cut off after ten minutes.
+The server works on one replay at a time, and answers another with 503 `busy`. There's no queue, so
+someone who runs them back to back keeps others from theirs. The largest takes about a minute, so let
+any proxy in front of the server wait that long. One is cut off after ten minutes.
 
 ## What a team can work out
 
@@ -279,8 +287,9 @@ tested.
   another district.
 - A handover is made whenever the successor is waiting and supervises fewer than 20 districts.
   Otherwise it changes nothing.
-- An account is deleted only if it supervises no district, and that step changes nothing in any
-  district but its promoters. The compiler checks that only src/state.stet can delete an account.
+- The step that deletes an account succeeds only if it supervises no district, and changes nothing of
+  any district but who has a place there. The compiler checks that no module but src/state.stet
+  deletes one.
 
 **Proved of a debrief,** taking the team's reports as true:
 - Each stall that was out has exactly one row, which it shares with just those that agree in the
@@ -352,8 +361,8 @@ exactly one supervisor.
 - That a handover finds its successor as a login would, and never a deleted account. Which refusal it
   gives, that only one of two at once is made, and that a replay that has begun is still answered.
 - That each GET sends what's saved, and that only signing up tells whether a name has an account.
-- That anyone who supervises nothing can delete their account, and that their places go with it. That
-  they can't be handed a district, or set one up, at the same moment.
+- That anyone who supervises nothing can delete their account, and that the clean-up takes just their
+  places. That a handover or a new district at the same moment leaves none without a supervisor.
 - That asking again to join saves nothing, and that someone who has only a district's id can save
   nothing there but their place.
 - That the counts of passersby are right, and that a stall can meet every stop in a new town. That a

@@ -1,5 +1,7 @@
 # Reviews
 
+The owner has since settled every choice below. README.md and NOTES.md say what holds today.
+
 ## 2027-01-07, at f073aa1
 
 **No bug found.** These were tried on the built server:
