@@ -94,9 +94,9 @@ to join, so check who is waiting before you give them a team.
 
 ## Sharing a plan
 
-Teammates share one plan, and a `PUT` replaces all of it. So that you don't wipe out someone's change,
-send the `ETag` of the plan that you read as `If-Match`, with its quotes. While there's a selling day
-left in the game above:
+Teammates share one plan, and a `PUT` replaces all of it. So that you don't wipe out someone's
+change, send the `ETag` of the plan that you read as `If-Match`, with its quotes. While there's a
+selling day left in the game above:
 
 ```sh
 plan=127.0.0.1:8080$d/teams/red/plan
@@ -104,9 +104,9 @@ etag=$(curl -s $plan -H "Authorization: Bearer $ann" -o /dev/null -w '%header{et
 curl -s -X PUT $plan -H "Authorization: Bearer $ann" -H "If-Match: $etag" --json '{"stalls":[]}'
 ```
 
-If the plan is no longer that one, you get 412 `plan_changed` and nothing is saved. Read it again, and
-make your change to that. A save that works sends the new `ETag`. One with `If-Match: *`, or without
-the header, replaces whatever is there.
+If the plan is no longer that one, you get 412 `plan_changed` and nothing is saved. Read it again,
+and make your change to that. A save that works sends the new `ETag`. One with `If-Match: *`, or
+without the header, replaces whatever is there.
 
 An `ETag` depends only on the stalls and their order, so it outlasts nights and restarts, and comes
 back if the plan does. A team that hasn't planned has the empty plan's.
