@@ -1,9 +1,5 @@
 # Notes
 
-## Open questions
-- Should the server also refuse to start with a key of over about 32 KB? A request with such a header
-  gets 431, so nobody can send it. The ticket gives no longest key, so none is refused for its length.
-
 ## What must always hold
 1. A resident signs up only at a stall that they pass while it's open.
 2. A stall talks to one resident at a time, and signs up only those it has time to finish with

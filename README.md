@@ -17,10 +17,12 @@ and a few accounts' games can fill its memory. Choose a random key of at least 1
 `openssl rand -hex 16`, and give it to your supervisors, who send it in a `Supervisor-Key` header to
 set up a district. The server won't start with a shorter or an empty one, or with one that can't be
 sent: a key that begins or ends with a space or a tab, or has a line break or any other ASCII control
-character but a tab. The key limits nothing else: anyone can still make an account or be handed a
-district, and those who already have districts keep running them. Nor does it cap how many are set
-up. A member supervises at most 20 at once, but by handing them over a key holder can set up any
-number in all.
+character but a tab. No key is refused for being long, but one of over about 32 KB can't be sent,
+since its request gets 431.
+
+The key limits nothing else: anyone can still make an account or be handed a district, and those who
+already have districts keep running them. Nor does it cap how many are set up. A member supervises at
+most 20 at once, but by handing them over a key holder can set up any number in all.
 
 A write that's repeated within a day with the same `Idempotency-Key` gets its first reply. Asking to
 join and leaving a district yourself ignore that header: each is carried out afresh, and nothing is
