@@ -5,30 +5,17 @@ import tasks
 import server/access_test { Customer }
 import server/request_search
 import server/scenarios {
-  Reply, TestClient, anonymous, as_user, becomes_true, checkpoint, count_writes_containing, day,
-  kill, main_host, move_clock, power_loss, run_command, start, stored_rows, wait,
+  Reply, TestClient, anonymous, becomes_true, checkpoint, count_writes_containing, day, kill,
+  main_host, move_clock, power_loss, run_command, start, stored_rows, wait,
 }
 import server/two_worlds
-import ./clock_time { ClockTime }
-import ./district { Seat }
 import ./fixtures
-import ./plan
-import ./replay { Change, Replay, Results }
 import ./street { Stand }
-import ./town
-
-fn with_server(scenario: fn()) { scenarios.run(main, scenario) }
-
-fn sign_up(name: Str) -> TestClient {
-  as_user(name).with_login(anonymous().post("/join", "name={name}&password={name}+password", :form))
+import ./scenes/helpers {
+  add_district, applicant, ask, commuters, disk_files, hand_over, list_of, log_in, places, plan_a,
+  plan_b, plan_of, play_days, recruit, replay_of, seat, set_list, sign_up, stand_a, stand_b,
+  station_plan, supervises, try_list, two_teams, what_if, with_repeat_key, with_server,
 }
-
-fn log_in(name: Str) -> TestClient {
-  as_user(name)
-    .with_login(anonymous().post("/login", "name={name}&password={name}+password", :form))
-}
-
-const two_teams = `{"name":"Old Market","teams":["red","blue"],"selling_days":2}`
 
 test "a district is set up with defaults, and a bad setup is refused" with scenarios {
   with_server(() => {
@@ -51,11 +38,6 @@ test "a district is set up with defaults, and a bad setup is refused" with scena
   })
 }
 
-// Returns the new district's path.
-fn add_district(supervisor: TestClient) -> Text {
-  "/districts/{supervisor.post("/districts", two_teams).text_at("id")}"
-}
-
 test "a district outlasts a crash, and only its supervisor sees or deletes it" with scenarios {
   with_server(() => {
     (sue, bo) = (sign_up("sue"), sign_up("bo"))
@@ -69,18 +51,6 @@ test "a district outlasts a crash, and only its supervisor sees or deletes it" w
     expect sue.delete(path).status() == 204
     expect sue.get(path).status() == 404
   })
-}
-
-fn seat(supervisor: TestClient, path: Str, promoter: Str, team: Str) -> Reply {
-  supervisor.put("{path}/promoters/{promoter}", json.object().put("team", team).finish())
-}
-
-// Signs a promoter up, and puts them on a team.
-fn recruit(supervisor: TestClient, path: Str, name: Str, team: Str) -> TestClient {
-  promoter = sign_up(name)
-  expect promoter.post("{path}/promoters", "").status() == 204
-  expect seat(supervisor, path, name, team).status() == 200
-  promoter
 }
 
 test "a promoter is on one team at a time, even if two moves come at once" with scenarios {
@@ -175,22 +145,6 @@ test "a promoter's districts come in pages, and a supervisor has at most 20" wit
   })
 }
 
-fn list_of(names: [Text]) -> Text { json.object().put("names", names).finish() }
-
-fn set_list(supervisor: TestClient, path: Str, names: [Text]) -> Reply {
-  supervisor.put("{path}/class-list", list_of(names))
-}
-
-// The statuses of a GET, a PUT and a DELETE of the class list.
-fn try_list(caller: TestClient, path: Str) -> List<Int> {
-  list = "{path}/class-list"
-  [
-    caller.get(list).status(),
-    set_list(caller, path, ["zed"]).status(),
-    caller.delete(list).status(),
-  ]
-}
-
 test "only the supervisor sees, replaces or deletes a class list" with scenarios {
   with_server(() => {
     (sue, bo) = (sign_up("sue"), sign_up("bo"))
@@ -251,16 +205,8 @@ test "no reply about a class list tells whether a name has an account" with scen
   })
 }
 
-fn ask(promoter: TestClient, path: Str) -> Reply { promoter.post("{path}/promoters", "") }
-
 fn is_not_listed(reply: Reply) -> Bool {
   reply.status() == 403 and reply.text_at("error") == "not_listed"
-}
-
-// Everyone who has a place, as "ann:red", or as "bo" while they wait.
-fn places(supervisor: TestClient, path: Str) -> List<Text> {
-  seats = json.decode<List<Seat>>(supervisor.get("{path}/promoters").json_at("promoters"))
-  seats.map(it => if it.team is some(team) { "{it.promoter}:{team}" } else { it.promoter }).sorted()
 }
 
 test "a class list clears out strangers, and keeps them out until it's deleted" with scenarios {
@@ -341,17 +287,6 @@ test "a listed name lets in the account that it logs in to, and only in its dist
   })
 }
 
-// The residents pass the station, one every ten minutes from 08:00. Each is a friend of the last.
-fn commuters(family_name: Str, count: Int = 40) -> Text {
-  residents = List.filled_by(count, i => {
-    route: town.Route = [town.Stop { corner: "Station", at: ClockTime { minutes: 480 + 10 * i } }]
-    town.Resident { name: "{family_name} {i}", need: town.Need.all[i % 3], route, curiosity: 90 }
-  })
-
-  friendships = List.filled_by(count - 1, i => (residents[i].name, residents[i + 1].name))
-  json.encode(town.Layout { corners: ["Station", "{family_name} Park"], residents, friendships })
-}
-
 test "promoters can count passersby, but only the supervisor sees or sets the town" with scenarios {
   with_server(() => {
     sue = sign_up("sue")
@@ -418,13 +353,6 @@ test "a saved game with stops at 24:00 opens, and plays on to the same results" 
     expect replay_of(sue, path, `{"runs":1}`)[1].scores == [0]
   })
 }
-
-const station_plan = `
-  {"stalls": [
-    {"corner": "Station", "opens": "08:00", "closes": "15:00",
-      "offer": "free_gift", "talk_minutes": 5}
-  ]}
-  `
 
 // A game that has started, with Ann on the red team and Bo on the blue.
 data Game { path: Text, sue: TestClient, ann: TestClient, bo: TestClient }
@@ -683,18 +611,6 @@ fn sample_game(sue: TestClient, days_out: Int = 10, days_played: Int = 13) -> Te
   path
 }
 
-fn replay_of(supervisor: TestClient, path: Str, body: Str) -> List<replay.TeamResult> {
-  json.decode<Results>(supervisor.post("{path}/replays", body).body).teams
-}
-
-fn what_if(changes: [(Str, Int, List<Stand>)]) -> Text {
-  json.encode(Replay {
-    changes: changes.map(((team, from_day, stands)) => {
-      Change { team, from_day, stalls: stands.map(it => it.stall) }
-    }),
-  })
-}
-
 test "a replay has luck of its own, is the same each time, and saves nothing" with scenarios {
   with_server(() => {
     sue = sign_up("sue")
@@ -780,21 +696,6 @@ test "a replay is for the supervisor of a finished game, and has to fit it" with
       expect statuses == [403, 404, 401]
     }
   })
-}
-
-fn hand_over(supervisor: TestClient, path: Str, name: Str) -> Reply {
-  supervisor.put("{path}/supervisor", json.object().put("name", name).finish())
-}
-
-// Signs a promoter up, and leaves them waiting for a team.
-fn applicant(path: Str, name: Str) -> TestClient {
-  promoter = sign_up(name)
-  expect ask(promoter, path).status() == 204
-  promoter
-}
-
-fn supervises(member: TestClient, path: Str) -> Bool {
-  member.get("/districts").contains(path.trim_prefix("/districts/"))
 }
 
 // Sue's game in the sample town, after three days in which both teams had stalls. Ann is on red and
@@ -1150,10 +1051,6 @@ test "nobody but the supervisor can tell who else is on the class list" with sce
   })
 }
 
-fn plan_of(stands: [Stand]) -> Text {
-  json.encode(plan.Plan { stalls: stands.map(it => it.stall) })
-}
-
 // The town is small, since each pair of the scene's words is tried in each route. report.tests
 // plays a larger one.
 test "after a whole game, a rival can't tell which of two plans a team played" with scenarios {
@@ -1247,12 +1144,6 @@ fn start_course() -> Course {
     ann: recruit(sue, path, "ann", "blue"),
     sam: applicant(path, "sam"),
     eve: sign_up("eve"),
-  }
-}
-
-fn play_days(supervisor: TestClient, path: Str, first: Int, last: Int) {
-  for n in first..=last {
-    expect supervisor.post("{path}/days/{n}", "").status() == 200
   }
 }
 
@@ -1364,11 +1255,6 @@ test "an old session needs the password to delete the account" with scenarios {
     expect ann.call("DELETE", "/me", `{"password":"ann password"}`).status() == 204
   })
 }
-
-const stand_a = fixtures.stand("red", "Campus Steps", 540, 690, 10, :big_data)
-const stand_b = fixtures.stand("red", "Campus Steps", 540, 690, 12, :big_data)
-const plan_a = plan_of([stand_a])
-const plan_b = plan_of([stand_b])
 
 // The client would leave out an empty header, so this adds a space, which HTTP drops.
 fn save_if(promoter: TestClient, if_match: Str, plan_path: Str, body: Str) -> Reply {
@@ -1524,12 +1410,6 @@ test "when two saves name the same plan at once, only one replaces it" with scen
     expect bob.get(red).body == if statuses[0] == 200 { plan_a } else { plan_b }
   })
 }
-
-fn with_repeat_key(client: TestClient, key: Str) -> TestClient {
-  client.with_header("Idempotency-Key", key)
-}
-
-fn disk_files() -> Map<Text, List<u8>> { main_host().edit_disk(disk => copy disk.files) }
 
 test "asking again and again, each time with a new key, saves nothing" with scenarios {
   set_time_limit(120s)

@@ -1,0 +1,132 @@
+// What the scenes share. A scene runs the real server on a simulated network, disk and clock.
+// A `path` is a district's, as in /districts/ID.
+import json
+import server/scenarios { Reply, TestClient, anonymous, as_user, main_host }
+import ../clock_time { ClockTime }
+import ../district { Seat }
+import ../fixtures
+import ../main
+import ../plan
+import ../replay { Change, Replay, Results }
+import ../street { Stand }
+import ../town
+
+pub fn with_server(scenario: fn()) { scenarios.run(main.main, scenario) }
+
+pub fn disk_files() -> Map<Text, List<u8>> { main_host().edit_disk(disk => copy disk.files) }
+
+pub fn sign_up(name: Str) -> TestClient {
+  as_user(name).with_login(anonymous().post("/join", "name={name}&password={name}+password", :form))
+}
+
+pub fn log_in(name: Str) -> TestClient {
+  as_user(name)
+    .with_login(anonymous().post("/login", "name={name}&password={name}+password", :form))
+}
+
+pub fn with_repeat_key(client: TestClient, key: Str) -> TestClient {
+  client.with_header("Idempotency-Key", key)
+}
+
+pub const two_teams = `{"name":"Old Market","teams":["red","blue"],"selling_days":2}`
+
+// Returns the new district's path.
+pub fn add_district(supervisor: TestClient) -> Text {
+  "/districts/{supervisor.post("/districts", two_teams).text_at("id")}"
+}
+
+pub fn supervises(member: TestClient, path: Str) -> Bool {
+  member.get("/districts").contains(path.trim_prefix("/districts/"))
+}
+
+pub fn hand_over(supervisor: TestClient, path: Str, name: Str) -> Reply {
+  supervisor.put("{path}/supervisor", json.object().put("name", name).finish())
+}
+
+pub fn ask(promoter: TestClient, path: Str) -> Reply { promoter.post("{path}/promoters", "") }
+
+// Signs a promoter up, and leaves them waiting for a team.
+pub fn applicant(path: Str, name: Str) -> TestClient {
+  promoter = sign_up(name)
+  expect ask(promoter, path).status() == 204
+  promoter
+}
+
+pub fn seat(supervisor: TestClient, path: Str, promoter: Str, team: Str) -> Reply {
+  supervisor.put("{path}/promoters/{promoter}", json.object().put("team", team).finish())
+}
+
+// Signs a promoter up, and puts them on a team.
+pub fn recruit(supervisor: TestClient, path: Str, name: Str, team: Str) -> TestClient {
+  promoter = sign_up(name)
+  expect promoter.post("{path}/promoters", "").status() == 204
+  expect seat(supervisor, path, name, team).status() == 200
+  promoter
+}
+
+// Everyone who has a place, as "ann:red", or as "bo" while they wait.
+pub fn places(supervisor: TestClient, path: Str) -> List<Text> {
+  seats = json.decode<List<Seat>>(supervisor.get("{path}/promoters").json_at("promoters"))
+  seats.map(it => if it.team is some(team) { "{it.promoter}:{team}" } else { it.promoter }).sorted()
+}
+
+pub fn list_of(names: [Text]) -> Text { json.object().put("names", names).finish() }
+
+pub fn set_list(supervisor: TestClient, path: Str, names: [Text]) -> Reply {
+  supervisor.put("{path}/class-list", list_of(names))
+}
+
+// The statuses of a GET, a PUT and a DELETE of the class list.
+pub fn try_list(caller: TestClient, path: Str) -> List<Int> {
+  list = "{path}/class-list"
+  [
+    caller.get(list).status(),
+    set_list(caller, path, ["zed"]).status(),
+    caller.delete(list).status(),
+  ]
+}
+
+// The residents pass the station, one every ten minutes from 08:00. Each is a friend of the last.
+pub fn commuters(family_name: Str, count: Int = 40) -> Text {
+  residents = List.filled_by(count, i => {
+    route: town.Route = [town.Stop { corner: "Station", at: ClockTime { minutes: 480 + 10 * i } }]
+    town.Resident { name: "{family_name} {i}", need: town.Need.all[i % 3], route, curiosity: 90 }
+  })
+
+  friendships = List.filled_by(count - 1, i => (residents[i].name, residents[i + 1].name))
+  json.encode(town.Layout { corners: ["Station", "{family_name} Park"], residents, friendships })
+}
+
+pub const station_plan = `
+  {"stalls": [
+    {"corner": "Station", "opens": "08:00", "closes": "15:00",
+      "offer": "free_gift", "talk_minutes": 5}
+  ]}
+  `
+
+pub fn plan_of(stands: [Stand]) -> Text {
+  json.encode(plan.Plan { stalls: stands.map(it => it.stall) })
+}
+
+pub const stand_a = fixtures.stand("red", "Campus Steps", 540, 690, 10, :big_data)
+pub const stand_b = fixtures.stand("red", "Campus Steps", 540, 690, 12, :big_data)
+pub const plan_a = plan_of([stand_a])
+pub const plan_b = plan_of([stand_b])
+
+pub fn play_days(supervisor: TestClient, path: Str, first: Int, last: Int) {
+  for n in first..=last {
+    expect supervisor.post("{path}/days/{n}", "").status() == 200
+  }
+}
+
+pub fn replay_of(supervisor: TestClient, path: Str, body: Str) -> List<replay.TeamResult> {
+  json.decode<Results>(supervisor.post("{path}/replays", body).body).teams
+}
+
+pub fn what_if(changes: [(Str, Int, List<Stand>)]) -> Text {
+  json.encode(Replay {
+    changes: changes.map(((team, from_day, stands)) => {
+      Change { team, from_day, stalls: stands.map(it => it.stall) }
+    }),
+  })
+}
