@@ -6,15 +6,16 @@ import server/access_test { Customer }
 import server/request_search
 import server/scenarios {
   Reply, TestClient, anonymous, becomes_true, checkpoint, count_writes_containing, day, kill,
-  main_host, move_clock, power_loss, run_command, start, stored_rows, wait,
+  move_clock, power_loss, run_command, start, stored_rows, wait,
 }
 import server/two_worlds
 import ./fixtures
 import ./street { Stand }
 import ./scenes/helpers {
-  add_district, applicant, ask, commuters, disk_files, hand_over, list_of, log_in, places, plan_a,
-  plan_b, plan_of, play_days, recruit, replay_of, seat, set_list, sign_up, stand_a, stand_b,
-  station_plan, supervises, try_list, two_teams, what_if, with_repeat_key, with_server,
+  add_district, applicant, ask, bad_field, commuters, disk_files, hand_over, list_of, log_in,
+  places, plan_a, plan_b, plan_of, play_days, recruit, refusal, replay_of, seat, set_list, sign_up,
+  stand_a, stand_b, station_plan, supervises, try_list, two_teams, what_if, with_repeat_key,
+  with_server,
 }
 
 test "a district is set up with defaults, and a bad setup is refused" with scenarios {
@@ -68,7 +69,7 @@ test "a promoter is on one team at a time, even if two moves come at once" with 
 
     for team in ["red", "blue"] {
       _ = seat(sue, path, "ann", team)
-      _ = ann.post("{path}/promoters", "")  // Asking again neither adds a seat nor loses one.
+      _ = ask(ann, path)  // Asking again neither adds a seat nor loses one.
       expect ann.get("/teams").text_at("teams.0.team") == team
     }
   })
@@ -79,8 +80,8 @@ test "the supervisor seats and removes promoters, who may only ask and leave" wi
     (sue, ann, bo) = (sign_up("sue"), sign_up("ann"), sign_up("bo"))
     path = add_district(sue)
     expect seat(sue, path, "ann", "red").status() == 404  // She hasn't asked.
-    expect sue.post("{path}/promoters", "").status() == 409
-    for promoter in [ann, bo] { expect promoter.post("{path}/promoters", "").status() == 204 }
+    expect ask(sue, path).status() == 409
+    for promoter in [ann, bo] { expect ask(promoter, path).status() == 204 }
     expect ann.get(path).status() == 404  // Asking alone shows her nothing.
     expect seat(sue, path, "ann", "green").status() == 400
     for name in ["ann", "bo"] { expect seat(sue, path, name, "red").status() == 200 }
@@ -108,7 +109,7 @@ test "a promoter can be seated, be removed and leave, whatever their name" with 
       expect promoter.get("{path}/promoters").text_at("promoters.0.promoter") == typed
       expect sue.delete("{path}/promoters/{name}").status() == 204
 
-      expect promoter.post("{path}/promoters", "").status() == 204
+      expect ask(promoter, path).status() == 204
       expect promoter.delete("{path}/promoters/{name}").status() == 204
       expect sue.get("{path}/promoters").int_at("promoters.size") == 0
     }
@@ -126,9 +127,7 @@ test "a promoter's districts come in pages, and a supervisor has at most 20" wit
       joined += made.filter(reply => reply.status() == 201).map(reply => reply.text_at("id"))
     }
 
-    for id in joined {
-      expect ann.post("/districts/{id}/promoters", "").status() == 204
-    }
+    for id in joined { expect ask(ann, "/districts/{id}").status() == 204 }
 
     first = ann.get("/teams")
     next = "/teams?from={first.text_at("next")}"
@@ -150,7 +149,7 @@ test "only the supervisor sees, replaces or deletes a class list" with scenarios
     (sue, bo) = (sign_up("sue"), sign_up("bo"))
     path = add_district(sue)
     ann = recruit(sue, path, "ann", "red")
-    _ = bo.post("{path}/promoters", "")
+    _ = ask(bo, path)
     expect try_list(sue, path) == [404, 204, 204]
 
     for names in [list_of(["ann", "bo"]), list_of(["cy ", "BO"])] {
@@ -175,12 +174,11 @@ test "a class list has up to 200 different names, of 1 to 64 bytes" with scenari
     expect sue.put("{path}/class-list", list_of(longest).replace("<", `\u003c`)).status() == 204
 
     for bad in ["", " ", "\u{3000}", "é".repeat(32) + "e", "DEE"] {
-      refused = set_list(sue, path, ["dee", bad])
-      expect refused.status() == 400 and refused.text_at("field") == "names[1]"
+      expect bad_field(set_list(sue, path, ["dee", bad])) == "names[1]"
     }
 
-    expect set_list(sue, path, longest + ["dee"]).text_at("field") == "names"
-    expect sue.put("{path}/class-list", `{}`).text_at("field") == "names"
+    expect bad_field(set_list(sue, path, longest + ["dee"])) == "names"
+    expect bad_field(sue.put("{path}/class-list", `{}`)) == "names"
     expect sue.get("{path}/class-list").body == list_of(longest)
   })
 }
@@ -205,10 +203,6 @@ test "no reply about a class list tells whether a name has an account" with scen
   })
 }
 
-fn is_not_listed(reply: Reply) -> Bool {
-  reply.status() == 403 and reply.text_at("error") == "not_listed"
-}
-
 test "a class list clears out strangers, and keeps them out until it's deleted" with scenarios {
   set_time_limit(120s)
   with_server(() => {
@@ -223,23 +217,23 @@ test "a class list clears out strangers, and keeps them out until it's deleted" 
     // In a full district, being listed gives no place, and not being listed is what's reported.
     everyone = List.filled_by(199, i => "stranger{i}") + ["bo"]
     expect set_list(sue, path, everyone).status() == 204 and places(sue, path).size == 200
-    expect ask(bo, path).status() == 409 and is_not_listed(ask(sign_up("zed"), path))
+    expect ask(bo, path).status() == 409 and refusal(ask(sign_up("zed"), path)) == "403 not_listed"
 
     expect set_list(sue, path, ["BO", "cy"]).status() == 204
     expect places(sue, path) == ["ann:red"]
-    expect is_not_listed(ask(strangers[0], path))
+    expect refusal(ask(strangers[0], path)) == "403 not_listed"
     expect ask(bo, path).status() == 204
     cy = sign_up("cy")
-    expect ask(cy, path).status() == 204 and ask(sue, path).text_at("error") == "is_supervisor"
+    expect ask(cy, path).status() == 204
+    expect refusal(ask(sue, path)) == "409 is_supervisor"
 
     // Ann isn't listed, so she has her place only until she leaves.
     expect ask(ann, path).status() == 204 and places(sue, path) == ["ann:red", "bo", "cy"]
     expect try_list(ann, path) == [403, 403, 403] and try_list(bo, path) == [404, 404, 404]
     expect ann.delete("{path}/promoters/ann").status() == 204
-    expect is_not_listed(ask(ann, path))
+    expect refusal(ask(ann, path)) == "403 not_listed"
 
-    twice = set_list(sue, path, ["dee", "eli", "Dee"])
-    expect twice.status() == 400 and twice.text_at("field") == "names[2]"
+    expect bad_field(set_list(sue, path, ["dee", "eli", "Dee"])) == "names[2]"
     expect set_list(sue, path, everyone + ["dee"]).status() == 400
     power_loss()
     start([])
@@ -247,7 +241,7 @@ test "a class list clears out strangers, and keeps them out until it's deleted" 
 
     expect seat(sue, path, "bo", "blue").status() == 200
     expect set_list(sue, path, []).status() == 204 and places(sue, path) == ["bo:blue"]
-    expect sue.get(list).body == `{"names":[]}` and is_not_listed(ask(cy, path))
+    expect sue.get(list).body == `{"names":[]}` and refusal(ask(cy, path)) == "403 not_listed"
     for _ in 0..2 { expect sue.delete(list).status() == 204 }
     expect sue.get(list).status() == 404 and ask(cy, path).status() == 204
   })
@@ -265,7 +259,7 @@ test "someone who asks just as a list without them is set is left out" with scen
     }))
 
     expect replies[setter].status() == 204
-    expect replies[1 - setter].status() == 204 or is_not_listed(replies[1 - setter])
+    expect replies[1 - setter].status() == 204 or refusal(replies[1 - setter]) == "403 not_listed"
     expect places(sue, path) == ["bo:blue", "cy"]
   })
 }
@@ -292,11 +286,11 @@ test "promoters can count passersby, but only the supervisor sees or sets the to
     sue = sign_up("sue")
     path = add_district(sue)
     ann = recruit(sue, path, "ann", "red")
-    expect ann.get("{path}/corners").text_at("error") == "no_town"
+    expect refusal(ann.get("{path}/corners")) == "409 no_town"
 
     layout = commuters("Lee")
-    refused = sue.put("{path}/town", layout.replace(`["Station",`, "["))
-    expect refused.status() == 400 and refused.text_at("field") == "residents[0].route[0].corner"
+    expect bad_field(sue.put("{path}/town", layout.replace(`["Station",`, "[")))
+      == "residents[0].route[0].corner"
     expect sue.put("{path}/town", layout).status() == 204
     expect sue.get("{path}/town").body == layout
 
@@ -320,9 +314,8 @@ test "a route may end at 23:59 but not at 24:00, when a stall may still close" w
   with_server(() => {
     sue = sign_up("sue")
     path = add_district(sue)
-    refused = sue.put("{path}/town", late_walk("24:00"))
-    expect refused.status() == 400 and refused.text_at("field") == "residents[0].route[1].at"
-    expect sue.get("{path}/corners").text_at("error") == "no_town"
+    expect bad_field(sue.put("{path}/town", late_walk("24:00"))) == "residents[0].route[1].at"
+    expect refusal(sue.get("{path}/corners")) == "409 no_town"
 
     expect sue.put("{path}/town", late_walk("23:59")).status() == 204
     _ = sue.post("{path}/start", "")
@@ -369,13 +362,13 @@ test "a game needs a town to start, and then the town is fixed and teams can pla
   with_server(() => {
     sue = sign_up("sue")
     path = add_district(sue)
-    expect sue.post("{path}/start", "").text_at("error") == "no_town"
+    expect refusal(sue.post("{path}/start", "")) == "409 no_town"
     _ = sue.put("{path}/town", commuters("Lee"))
-    expect sue.put("{path}/teams/red/plan", station_plan).text_at("error") == "not_started"
+    expect refusal(sue.put("{path}/teams/red/plan", station_plan)) == "409 not_started"
 
     expect sue.post("{path}/start", "").status() == 200
-    expect sue.post("{path}/start", "").text_at("error") == "started"
-    expect sue.put("{path}/town", commuters("Ito")).text_at("error") == "started"
+    expect refusal(sue.post("{path}/start", "")) == "409 started"
+    expect refusal(sue.put("{path}/town", commuters("Ito"))) == "409 started"
     expect sue.put("{path}/teams/red/plan", station_plan).status() == 200
     expect sue.put("{path}/teams/green/plan", station_plan).status() == 404
   })
@@ -398,20 +391,20 @@ test "a plan stands until the selling days end, and the game ends three days lat
     Game { path, sue, ann, bo } = start_game()
     _ = ann.put("{path}/teams/red/plan", station_plan)
     expect ann.post("{path}/days/1", "").status() == 403
-    expect sue.post("{path}/days/2", "").text_at("error") == "wrong_day"
+    expect refusal(sue.post("{path}/days/2", "")) == "409 wrong_day"
     expect ann.get("{path}/teams/red/days/1").status() == 404
 
     for n in 1..=2 {
       expect sue.post("{path}/days/{n}", "").int_at("days_played") == n
     }
 
-    expect ann.put("{path}/teams/red/plan", station_plan).text_at("error") == "selling_over"
+    expect refusal(ann.put("{path}/teams/red/plan", station_plan)) == "409 selling_over"
     for n in 3..=4 {
       expect sue.post("{path}/days/{n}", "").text_at("status") == "playing"
     }
 
     expect sue.post("{path}/days/5", "").text_at("status") == "finished"
-    expect sue.post("{path}/days/6", "").text_at("error") == "finished"
+    expect refusal(sue.post("{path}/days/6", "")) == "409 finished"
 
     reports = List.filled_by(5, i => ann.get("{path}/teams/red/days/{i + 1}"))
     expect reports.map(report => report.int_at("stalls.size")) == [1, 1, 0, 0, 0]
@@ -436,11 +429,11 @@ test "everyone sees the scores, which count a customer only once they've stayed"
     Game { path, sue, ann, bo } = start_game()
     expect sue.get("{add_district(sue)}/scores").int_at("teams.1.score") == 0
     _ = bo.put("{path}/teams/blue/plan", station_plan)
-    for n in 1..=3 { _ = sue.post("{path}/days/{n}", "") }
+    play_days(sue, path, 1, 3)
     early = ann.get("{path}/scores")
     expect early.json_at("is_final") == "false" and early.int_at("teams.0.score") == 0
 
-    for n in 4..=5 { _ = sue.post("{path}/days/{n}", "") }
+    play_days(sue, path, 4, 5)
     (final, stayed) =
       (ann.get("{path}/scores"), bo.get("{path}/teams/blue/days/5").int_at("tally.score"))
     expect final.json_at("is_final") == "true" and stayed > 0
@@ -457,7 +450,7 @@ test "a debrief adds up to the score after any day, however it's grouped" with s
     _ = bo.put("{path}/teams/blue/plan", station_plan)
     var as_they_stood: List<Text> = [ann.get(debrief).body]
     for n in 1..=5 {
-      _ = sue.post("{path}/days/{n}", "")
+      play_days(sue, path, n, n)
       _ = ann.put("{path}/teams/red/plan", station_plan.replace("free_gift", "big_data"))
       as_they_stood.push(ann.get(debrief).body)
     }
@@ -485,11 +478,10 @@ test "a debrief is for its team and the supervisor, and for days that were playe
       expect empty.body == `{"through":0,"rows":[]}`
     }
 
-    _ = sue.post("{path}/days/1", "")
+    play_days(sue, path, 1, 1)
     bad: List<Str> = ["through=2", "through=-1", "through=one", "through=", "by=day", "by="]
     for query in bad {
-      refused = ann.get("{debrief}?{query}")
-      expect refused.status() == 400 and refused.text_at("field") == query.cut('=').0
+      expect bad_field(ann.get("{debrief}?{query}")) == query.cut('=').0
     }
 
     for query in ["", "through=0", "through=1"] + bad {
@@ -506,7 +498,7 @@ test "a class list can be set during a game, and after it" with scenarios {
     Game { path, sue, .. } = start_game()
     cy = sign_up("cy")
     expect set_list(sue, path, ["cy"]).status() == 204 and ask(cy, path).status() == 204
-    for n in 1..=5 { _ = sue.post("{path}/days/{n}", "") }
+    play_days(sue, path, 1, 5)
     expect sue.get(path).text_at("status") == "finished"
     expect set_list(sue, path, []).status() == 204 and places(sue, path) == ["ann:red", "bo:blue"]
   })
@@ -583,7 +575,7 @@ test "a plan that's changed as a day is played counts whole, on that day or the 
       })
     })
 
-    _ = sue.post("{path}/days/2", "")
+    play_days(sue, path, 2, 2)
     for team in ["red", "blue"] {
       first = sue.get("{path}/teams/{team}/days/1")
       expect first.int_at("stalls.size") == 1 or first.int_at("sign_ups.size") == 0
@@ -604,7 +596,7 @@ fn sample_game(sue: TestClient, days_out: Int = 10, days_played: Int = 13) -> Te
   _ = sue.post("{path}/start", "")
   _ = sue.put("{path}/teams/red/plan", plan_of([steps]))
   for n in 1..=days_played {
-    expect sue.post("{path}/days/{n}", "").status() == 200
+    play_days(sue, path, n, n)
     if n == days_out { _ = sue.put("{path}/teams/red/plan", plan_of([])) }
   }
 
@@ -662,11 +654,10 @@ test "a replay is for the supervisor of a finished game, and has to fit it" with
     path = sample_game(sue, days_played: 12)
     (ann, cy) = (recruit(sue, path, "ann", "red"), sign_up("cy"))
     for early in [path, add_district(sue)] {
-      refused = sue.post("{early}/replays", `{}`)
-      expect refused.status() == 409 and refused.text_at("error") == "not_finished"
+      expect refusal(sue.post("{early}/replays", `{}`)) == "409 not_finished"
     }
 
-    _ = sue.post("{path}/days/13", "")
+    play_days(sue, path, 13, 13)
     on_steps = what_if([("red", 1, [steps])])
     for (body, field) in [
       (`{"runs":0}`, "runs"),
@@ -679,17 +670,16 @@ test "a replay is for the supervisor of a finished game, and has to fit it" with
       (on_steps.replace("Campus Steps", "Nowhere"), "changes[0].stalls[0].corner"),
       (on_steps.replace("11:30", "25:00"), "changes[0].stalls[0].closes"),
     ] {
-      refused = sue.post("{path}/replays", body)
-      expect refused.status() == 400 and refused.text_at("field") == field
+      expect bad_field(sue.post("{path}/replays", body)) == field
     }
 
-    too_long = sue.post("{path}/replays", on_steps.replace("11:30", "17:01"))
-    expect too_long.status() == 400 and too_long.text_at("error") == "too_many_hours"
+    expect refusal(sue.post("{path}/replays", on_steps.replace("11:30", "17:01")))
+      == "400 too_many_hours"
 
     most = what_if(List.filled_by(20, i => (["red", "blue"][i % 2], i / 2 + 1, List<Stand>())))
     one_more = most.replace(`"changes":[`, `"changes":[{"team":"red","from_day":1,"stalls":[]},`)
     expect sue.post("{path}/replays", most).status() == 200
-    expect sue.post("{path}/replays", one_more).text_at("field") == "changes"
+    expect bad_field(sue.post("{path}/replays", one_more)) == "changes"
 
     for body in [`{}`, what_if([("green", 1, [])])] {
       statuses = [ann, cy, anonymous()].map(caller => caller.post("{path}/replays", body).status())
@@ -709,7 +699,7 @@ fn start_class() -> Class {
   path = sample_game(sue, days_played: 0)
   (ann, bob) = (recruit(sue, path, "ann", "red"), recruit(sue, path, "bob", "blue"))
   expect bob.put("{path}/teams/blue/plan", plan_of([steps])).status() == 200
-  for n in 1..=3 { expect sue.post("{path}/days/{n}", "").status() == 200 }
+  play_days(sue, path, 1, 3)
   Class { path, sue, ann, sam: applicant(path, "sam"), tom: applicant(path, "tom") }
 }
 
@@ -753,8 +743,8 @@ test "after a handover, the successor runs the district, and only they have to s
     Class { path, sue, ann, sam, .. } = start_class()
     expect hand_over(sue, path, "Sam").status() == 204
     expect seat(sam, path, "tom", "blue").status() == 200
-    expect sam.post("{path}/days/4", "").status() == 200
-    expect ask(sam, path).text_at("error") == "is_supervisor"
+    play_days(sam, path, 4, 4)
+    expect refusal(ask(sam, path)) == "409 is_supervisor"
     for reply in [sue.get(path), sue.post("{path}/days/5", ""), hand_over(sue, path, "tom")] {
       expect reply.status() == 404
     }
@@ -762,7 +752,7 @@ test "after a handover, the successor runs the district, and only they have to s
     expect sue.delete("/me").status() == 204
     wait(1m)
     expect ann.get("{path}/teams/red/days/4").status() == 200
-    expect is_still_supervising(sam.delete("/me"))
+    expect refusal(sam.delete("/me")) == "409 still_supervising"
   })
 }
 
@@ -790,8 +780,7 @@ test "only the supervisor hands a district over, and only to someone who has ask
 test "a promoter can't take a district over until they've left their team" with scenarios {
   with_server(() => {
     Class { path, sue, ann, .. } = start_class()
-    refused = hand_over(sue, path, "ann")
-    expect refused.status() == 409 and refused.text_at("error") == "successor_on_team"
+    expect refusal(hand_over(sue, path, "ann")) == "409 successor_on_team"
     expect ann.get("{path}/teams/blue/plan").status() == 403 and places(sue, path) == class_places
 
     expect ann.delete("{path}/promoters/ann").status() == 204 and ask(ann, path).status() == 204
@@ -805,8 +794,7 @@ test "a district that's handed over counts toward its successor's 20" with scena
     Class { path, sue, sam, .. } = start_class()
     for _ in 0..19 { _ = add_district(sue) }
     his = List.filled_by(20, _ => add_district(sam))
-    refused = hand_over(sue, path, "sam")
-    expect refused.status() == 409 and refused.text_at("error") == "successor_full"
+    expect refusal(hand_over(sue, path, "sam")) == "409 successor_full"
     expect places(sue, path) == class_places
 
     expect sam.delete(his[0]).status() == 204 and hand_over(sue, path, "sam").status() == 204
@@ -820,7 +808,7 @@ test "a class list stays through a handover, and applies to the former superviso
     _ = set_list(sue, path, ["sam", "tom"])
     expect hand_over(sue, path, "sam").status() == 204
     expect sam.get("{path}/class-list").body == `{"names":["sam","tom"]}`
-    expect try_list(sue, path) == [404, 404, 404] and is_not_listed(ask(sue, path))
+    expect try_list(sue, path) == [404, 404, 404] and refusal(ask(sue, path)) == "403 not_listed"
 
     expect sam.delete("{path}/class-list").status() == 204 and ask(sue, path).status() == 204
     expect hand_over(sam, path, "sue").status() == 204
@@ -877,7 +865,7 @@ test "two districts that are handed over at once can't both be a successor's 20t
     replies =
       simulate(only: [], () => tasks.map_index(2, i => hand_over(givers[i], paths[i], "sam")))
     refused = replies.filter(reply => reply.status() != 204)
-    expect refused.map(reply => reply.text_at("error")) == ["successor_full"]
+    expect refused.map(refusal) == ["409 successor_full"]
     expect sam.get("/districts").int_at("districts.size") == 20
   })
 }
@@ -906,7 +894,7 @@ test "a handover as its successor deletes their account leaves no district unsup
     (handed, deleted) = (replies[giver], replies[1 - giver])
     wait(1m)
     supervisor = if handed.status() == 204 {
-      expect is_still_supervising(deleted)
+      expect refusal(deleted) == "409 still_supervising"
       sam
     } else {
       expect handed.status() == 404 and deleted.status() == 204
@@ -923,7 +911,7 @@ test "a handover that's repeated with its idempotency key is made once" with sce
   with_server(() => {
     sue = sign_up("sue")
     path = add_district(sue)
-    (sam, keyed) = (applicant(path, "sam"), sue.with_header("Idempotency-Key", "on-leave"))
+    (sam, keyed) = (applicant(path, "sam"), with_repeat_key(sue, "on-leave"))
     for _ in 0..2 { expect hand_over(keyed, path, "sam").status() == 204 }
 
     _ = (ask(sue, path), hand_over(sam, path, "sue"), ask(sam, path))
@@ -942,7 +930,7 @@ fn set_up_customer(name: Str) -> Customer {
   _ = set_list(supervisor, path, ["{name}-red", "{name}-late"])
   _ = supervisor.post("{path}/start", "")
   _ = promoter.put("{path}/teams/red/plan", station_plan.replace("Station", "{name} Park"))
-  _ = supervisor.post("{path}/days/1", "")
+  play_days(supervisor, path, 1, 1)
 
   // The finished game is handed to the supervisor.
   over = "/districts/{promoter.post("/districts", setup).text_at("id")}"
@@ -950,14 +938,14 @@ fn set_up_customer(name: Str) -> Customer {
   expect hand_over(promoter, over, name).status() == 204
   _ = supervisor.put("{over}/town", commuters(name, 1))
   _ = supervisor.post("{over}/start", "")
-  for n in 1..=5 { _ = supervisor.post("{over}/days/{n}", "") }
+  play_days(supervisor, over, 1, 5)
   early = fixtures.stand("red", "Station", 480, 540, 5)
   changes = what_if([("red", 1, [early, early]), ("blue", 2, [early])])
   expect supervisor.post("{over}/replays", changes).status() == 200
 
   // The supervisor plays elsewhere, so that GET /teams has something of theirs to show.
   elsewhere = "/districts/{promoter.post("/districts", setup).text_at("id")}"
-  _ = supervisor.post("{elsewhere}/promoters", "")
+  _ = ask(supervisor, elsewhere)
   expect seat(promoter, elsewhere, name, name).status() == 200
 
   spare = log_in(name)
@@ -1017,7 +1005,7 @@ test "a promoter can't tell who else has an account, or plays in another distric
     (path, other) = (add_district(sue), add_district(sue))
     ann = recruit(sue, path, "ann", "red")
     _ = worlds.secretly(owner: sue, outsiders: [ann], () => {
-      _ = sign_up("cy").post("{other}/promoters", "")
+      _ = applicant(other, "cy")
       seat(sue, other, "cy", "red")
     })
 
@@ -1034,8 +1022,7 @@ test "nobody but the supervisor can tell who else is on the class list" with sce
   set_time_limit(5m)
   two_worlds.run(with_server, worlds => {
     Game { path, sue, ann, .. } = start_game(residents: 1)
-    cy = sign_up("cy")
-    _ = cy.post("{path}/promoters", "")
+    cy = applicant(path, "cy")
     _ = worlds.secretly_either(
       owner: sue,
       outsiders: [ann, cy],
@@ -1070,7 +1057,7 @@ test "after a whole game, a rival can't tell which of two plans a team played" w
       () => ann.put("{path}/teams/red/plan", plan_of(fixtures.mirrored_plan)),
     )
 
-    for n in 1..=5 { expect sue.post("{path}/days/{n}", "").status() == 200 }
+    play_days(sue, path, 1, 5)
     expect bo.get("{path}/teams/blue/days/2").int_at("tally.ever_signed_up") > 0
     expect bo.get("{path}/scores").text_at("teams.0.team") == "red"
     expect bo.post("{path}/replays", `{}`).status() == 403
@@ -1103,7 +1090,7 @@ test "a promoter can't tell what the residents are like, or who their friends ar
 
     // She would rightly learn about anyone who passed her stall.
     _ = ann.put("{path}/teams/red/plan", station_plan.replace("Station", "Lee Park"))
-    expect sue.post("{path}/days/1", "").status() == 200
+    play_days(sue, path, 1, 1)
   })
 }
 
@@ -1111,7 +1098,8 @@ test "a promoter's places go with their account, in every district" with scenari
   with_server(() => {
     Game { path, sue, bo, .. } = start_game()
     other = add_district(sue)
-    _ = (ask(bo, other), sue.post("{path}/days/1", ""))
+    _ = ask(bo, other)
+    play_days(sue, path, 1, 1)
     expect bo.delete("/me").status() == 204
     expect places(sue, path) == ["ann:red"] and places(sue, other) == []
   })
@@ -1147,28 +1135,24 @@ fn start_course() -> Course {
   }
 }
 
-fn is_still_supervising(reply: Reply) -> Bool {
-  reply.status() == 409 and reply.text_at("error") == "still_supervising"
-}
-
 test "an account can't be deleted while it supervises a district, at any status" with scenarios {
   with_server(() => {
     Course { path, sue, bob, sam, .. } = start_course()
     saved = stored_rows()
-    expect is_still_supervising(sue.delete("/me"))
+    expect refusal(sue.delete("/me")) == "409 still_supervising"
     wait(5s)
     expect stored_rows() == saved
     expect supervises(sue, path) and bob.get("{path}/teams/red/days/3").status() == 200
 
     bare = add_district(sue)
     expect hand_over(sue, path, "sam").status() == 204
-    expect is_still_supervising(sue.delete("/me"))
+    expect refusal(sue.delete("/me")) == "409 still_supervising"
     expect sue.delete(bare).status() == 204 and sue.delete("/me").status() == 204
     expect sue.get("/districts").status() == 401
 
-    expect is_still_supervising(sam.delete("/me"))
+    expect refusal(sam.delete("/me")) == "409 still_supervising"
     play_days(sam, path, 4, 13)
-    expect is_still_supervising(sam.delete("/me"))
+    expect refusal(sam.delete("/me")) == "409 still_supervising"
     expect bob.delete("/me").status() == 204 and places(sam, path) == ["ann:blue", "cy:red"]
   })
 }
@@ -1178,13 +1162,14 @@ test "a supervisor is asked for their password before they're refused" with scen
     sue = sign_up("sue")
     _ = add_district(sue)
     wait(9m)
-    expect is_still_supervising(sue.delete("/me"))
+    expect refusal(sue.delete("/me")) == "409 still_supervising"
     wait(2m)
     for refused in [sue.delete("/me"), sue.call("DELETE", "/me", `{"password":"a wrong one"}`)] {
-      expect refused.status() == 403 and refused.text_at("error") == "bad_password"
+      expect refusal(refused) == "403 bad_password"
     }
 
-    expect is_still_supervising(sue.call("DELETE", "/me", `{"password":"sue password"}`))
+    expect refusal(sue.call("DELETE", "/me", `{"password":"sue password"}`))
+      == "409 still_supervising"
   })
 }
 
@@ -1240,7 +1225,7 @@ test "someone who sets up a district as they delete their account does just one 
     (made, deleted) = (replies[founder], replies[1 - founder])
     wait(5s)
     if made.status() == 201 {
-      expect is_still_supervising(deleted) and supervises(sam, made.text_at("id"))
+      expect refusal(deleted) == "409 still_supervising" and supervises(sam, made.text_at("id"))
     } else {
       expect made.status() == 401 and deleted.status() == 204 and stored_rows("districts") == []
     }
@@ -1261,10 +1246,6 @@ fn save_if(promoter: TestClient, if_match: Str, plan_path: Str, body: Str) -> Re
   promoter.with_header("If-Match", "{if_match} ").put(plan_path, body)
 }
 
-fn is_plan_changed(reply: Reply) -> Bool {
-  reply.status() == 412 and reply.text_at("error") == "plan_changed"
-}
-
 test "a save with If-Match is refused once a teammate has changed the plan" with scenarios {
   with_server(() => {
     Course { path, sue, bob, cy, ann, .. } = start_course()
@@ -1275,7 +1256,8 @@ test "a save with If-Match is refused once a teammate has changed the plan" with
     saved = save_if(bob, empty, red, plan_a)
     bobs = saved.header("etag")
     expect saved.status() == 200 and bobs != empty and cy.get(red).header("etag") == bobs
-    expect is_plan_changed(save_if(cy, empty, red, plan_b)) and cy.get(red).body == plan_a
+    expect refusal(save_if(cy, empty, red, plan_b)) == "412 plan_changed"
+      and cy.get(red).body == plan_a
 
     play_days(sue, path, 4, 4)
     expect ann.put("{path}/teams/blue/plan", plan_b).status() == 200
@@ -1292,7 +1274,7 @@ test "every other refusal of a plan comes before plan_changed, and none has an E
   with_server(() => {
     Course { path, sue, bob, ann, eve, .. } = start_course()
     (red, made_up) = ("{path}/teams/red/plan", `"made-up"`)
-    expect is_plan_changed(save_if(sue, made_up, red, plan_a))
+    expect refusal(save_if(sue, made_up, red, plan_a)) == "412 plan_changed"
     for tag in [bob.get(red).header("etag"), made_up] {
       for (outsider, status) in [(ann, 403), (eve, 404), (anonymous(), 401)] {
         caller = outsider.with_header("If-Match", tag)
@@ -1306,15 +1288,13 @@ test "every other refusal of a plan comes before plan_changed, and none has an E
       (plan_a.replace("Campus Steps", "Nowhere"), "bad_request"),
       (plan_a.replace("11:30", "17:01"), "too_many_hours"),
     ] {
-      refused = save_if(bob, made_up, red, body)
-      expect refused.status() == 400 and refused.text_at("error") == problem
+      expect refusal(save_if(bob, made_up, red, body)) == "400 {problem}"
     }
 
-    early = save_if(sue, made_up, "{add_district(sue)}/teams/red/plan", plan_a)
-    expect early.status() == 409 and early.text_at("error") == "not_started"
+    expect refusal(save_if(sue, made_up, "{add_district(sue)}/teams/red/plan", plan_a))
+      == "409 not_started"
     play_days(sue, path, 4, 10)
-    late = save_if(bob, made_up, red, plan_a)
-    expect late.status() == 409 and late.text_at("error") == "selling_over"
+    expect refusal(save_if(bob, made_up, red, plan_a)) == "409 selling_over"
   })
 }
 
@@ -1324,7 +1304,7 @@ test "If-Match is a save's only condition, and an empty one names no plan" with 
     red = "{path}/teams/red/plan"
     other = bob.with_header("If-None-Match", "*").with_header("If-Unmodified-Since", "never")
     etag = other.put(red, plan_a).header("etag")
-    expect is_plan_changed(save_if(bob, "", red, plan_b))
+    expect refusal(save_if(bob, "", red, plan_b)) == "412 plan_changed"
     expect save_if(other, etag, red, plan_b).status() == 200 and other.get(red).body == plan_b
   })
 }
@@ -1332,7 +1312,7 @@ test "If-Match is a save's only condition, and an empty one names no plan" with 
 test "a save that's repeated with its idempotency key gets its first reply" with scenarios {
   with_server(() => {
     Course { path, bob, cy, .. } = start_course()
-    (red, keyed) = ("{path}/teams/red/plan", bob.with_header("Idempotency-Key", "a"))
+    (red, keyed) = ("{path}/teams/red/plan", with_repeat_key(bob, "a"))
     empty = bob.get(red).header("etag")
     first = save_if(keyed, empty, red, plan_a)
     expect cy.put(red, plan_b).status() == 200
@@ -1385,7 +1365,7 @@ test "a save replaces just the plans that its If-Match names" (saves: Saves) wit
       }
 
       if condition is :listed(tags) and not tags.has(:strong(current)) {
-        expect is_plan_changed(reply)
+        expect refusal(reply) == "412 plan_changed"
       } else {
         expect reply.status() == 200 and reply.header("etag") == etags[Int(draft)]
         current = draft
@@ -1486,7 +1466,7 @@ test "on a server with a key, only setting up a district needs it" with scenario
     path = add_district(sue)
     start(["SUPERVISOR_KEY={right_key}"])
     refused = sue.post("/districts", two_teams)
-    expect refused.status() == 403 and refused.text_at("error") == "supervisor_key"
+    expect refusal(refused) == "403 supervisor_key"
     for wrong in ["corners-and-word-202", "CORNERS-AND-WORD-2027", "{right_key}7", ""] {
       reply = with_key(sue, wrong).post("/districts", two_teams)
       expect reply.status() == 403 and reply.body == refused.body
@@ -1499,14 +1479,15 @@ test "on a server with a key, only setting up a district needs it" with scenario
 
     expect sue.put("{path}/town", commuters("Lee")).status() == 204
     expect sue.post("{path}/start", "").status() == 200
-    expect sue.post("{path}/days/1", "").status() == 200
+    play_days(sue, path, 1, 1)
     _ = recruit(sue, path, "ann", "red")
 
     shortest = "sixteen bytes..."
     start(["SUPERVISOR_KEY={shortest}"])
     expect with_key(sue, right_key).post("/districts", two_teams).status() == 403
     expect with_key(sue, shortest).post("/districts", two_teams).status() == 201
-    expect sue.post("{path}/days/2", "").status() == 200 and try_list(sue, path) == [404, 204, 204]
+    play_days(sue, path, 2, 2)
+    expect try_list(sue, path) == [404, 204, 204]
     expect sue.delete(path).status() == 204
   })
 }
@@ -1516,8 +1497,7 @@ test "a handover needs no key, and doesn't let its successor set up a district" 
     Class { path, sue, sam, .. } = start_class()
     start(["SUPERVISOR_KEY={right_key}"])
     expect hand_over(sue, path, "sam").status() == 204 and supervises(sam, path)
-    refused = sam.post("/districts", two_teams)
-    expect refused.status() == 403 and refused.text_at("error") == "supervisor_key"
+    expect refusal(sam.post("/districts", two_teams)) == "403 supervisor_key"
   })
 }
 
@@ -1532,7 +1512,7 @@ test "the key is in no reply, log or saved data" with scenarios {
   with_server(() => {
     since = checkpoint()
     start(["SUPERVISOR_KEY={right_key}"])
-    sue = sign_up("sue").with_header("Idempotency-Key", "first-district")
+    sue = with_repeat_key(sign_up("sue"), "first-district")
     keyed = with_key(sue, right_key)
     replies = [
       keyed.post("/districts", `{}`),
@@ -1559,7 +1539,7 @@ test "a key under 16 bytes stops the server before it opens its data" with scena
     said = ran.stdout + ran.stderr
     expect ran.exit_code == 2 and said.contains("SUPERVISOR_KEY")
     expect key.is_empty() or not said.contains(key)
-    expect main_host().edit_disk(disk => disk.files.is_empty())
+    expect disk_files().is_empty()
   })
 }
 

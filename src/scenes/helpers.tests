@@ -13,6 +13,15 @@ import ../town
 
 pub fn with_server(scenario: fn()) { scenarios.run(main.main, scenario) }
 
+// The status and the error, as in "403 not_listed".
+pub fn refusal(reply: Reply) -> Text { "{reply.status()} {reply.text_at("error")}" }
+
+// The field that a 400 names.
+pub fn bad_field(reply: Reply) -> Text {
+  expect reply.status() == 400
+  reply.text_at("field")
+}
+
 pub fn disk_files() -> Map<Text, List<u8>> { main_host().edit_disk(disk => copy disk.files) }
 
 pub fn sign_up(name: Str) -> TestClient {
@@ -58,8 +67,7 @@ pub fn seat(supervisor: TestClient, path: Str, promoter: Str, team: Str) -> Repl
 
 // Signs a promoter up, and puts them on a team.
 pub fn recruit(supervisor: TestClient, path: Str, name: Str, team: Str) -> TestClient {
-  promoter = sign_up(name)
-  expect promoter.post("{path}/promoters", "").status() == 204
+  promoter = applicant(path, name)
   expect seat(supervisor, path, name, team).status() == 200
   promoter
 }
