@@ -12,10 +12,10 @@ import server/two_worlds
 import ./fixtures
 import ./street { Stand }
 import ./scenes/helpers {
-  add_district, applicant, ask, bad_field, commuters, disk_files, hand_over, list_of, log_in,
-  places, plan_a, plan_b, plan_of, play_days, recruit, refusal, replay_of, seat, set_list, sign_up,
-  stand_a, stand_b, station_plan, supervises, try_list, two_teams, what_if, with_repeat_key,
-  with_server,
+  Game, Stage, add_district, applicant, ask, bad_field, commuters, disk_files, hand_over, list_of,
+  log_in, old_market, places, plan_a, plan_b, plan_of, play_days, recruit, refusal, replay_of, seat,
+  set_list, sign_up, stand_a, stand_b, start_district, start_game, station, station_plan, steps,
+  supervises, try_list, two_teams, what_if, with_repeat_key, with_server,
 }
 
 test "a district is set up with defaults, and a bad setup is refused" with scenarios {
@@ -347,17 +347,6 @@ test "a saved game with stops at 24:00 opens, and plays on to the same results" 
   })
 }
 
-// A game that has started, with Ann on the red team and Bo on the blue.
-data Game { path: Text, sue: TestClient, ann: TestClient, bo: TestClient }
-
-fn start_game(residents: Int = 40) -> Game {
-  sue = sign_up("sue")
-  path = add_district(sue)
-  expect sue.put("{path}/town", commuters("Lee", residents)).status() == 204
-  expect sue.post("{path}/start", "").text_at("status") == "playing"
-  Game { path, sue, ann: recruit(sue, path, "ann", "red"), bo: recruit(sue, path, "bo", "blue") }
-}
-
 test "a game needs a town to start, and then the town is fixed and teams can plan" with scenarios {
   with_server(() => {
     sue = sign_up("sue")
@@ -584,29 +573,10 @@ test "a plan that's changed as a day is played counts whole, on that day or the 
   })
 }
 
-const sample_town: [u8] = embed "../sample/old-market.json"
-const steps = fixtures.stand("red", "Campus Steps", 540, 690, 15, :big_data)
-
-// Returns the path of a game in the sample town, where red has a stall on the steps for its first
-// `days_out` days, and blue never makes a plan.
-fn sample_game(sue: TestClient, days_out: Int = 10, days_played: Int = 13) -> Text {
-  setup = `{"name":"Old Market","teams":["red","blue"]}`
-  path = "/districts/{sue.post("/districts", setup).text_at("id")}"
-  _ = sue.put("{path}/town", sample_town.utf8_lossy())
-  _ = sue.post("{path}/start", "")
-  _ = sue.put("{path}/teams/red/plan", plan_of([steps]))
-  for n in 1..=days_played {
-    play_days(sue, path, n, n)
-    if n == days_out { _ = sue.put("{path}/teams/red/plan", plan_of([])) }
-  }
-
-  path
-}
-
 test "a replay has luck of its own, is the same each time, and saves nothing" with scenarios {
   with_server(() => {
     sue = sign_up("sue")
-    path = sample_game(sue)
+    path = start_district(sue, old_market, [steps], days_played: 13)
     tables = ["districts", "towns", "plans", "markets", "reports"]
     saved = tables[..].map(table => stored_rows(table))
 
@@ -630,7 +600,7 @@ test "a replay has luck of its own, is the same each time, and saves nothing" wi
 test "a replay's changes replace the real stalls, in whatever order they're listed" with scenarios {
   with_server(() => {
     sue = sign_up("sue")
-    path = sample_game(sue)
+    path = start_district(sue, old_market, [steps], days_played: 13)
     shared = replay_of(sue, path, what_if([("blue", 1, [steps])]))
     expect shared.all(team => 7 <= team.median <= 15) and shared[1].actual == 0
 
@@ -641,17 +611,21 @@ test "a replay's changes replace the real stalls, in whatever order they're list
     expect late == replay_of(sue, path, what_if([("red", 1, []), ("red", 3, [steps])]))
     expect late[0].median > 0
 
-    // That district has other hidden dice, too.
     brief = replay_of(sue, path, what_if([("red", 2, [])]))[0]
     expect 2 <= brief.median <= 7
-    expect replay_of(sue, sample_game(sue, days_out: 1), `{}`)[0].scores == brief.scores
+
+    // In this district red really stops after a day. It has other hidden dice, too.
+    other = start_district(sue, old_market, [steps], days_played: 1)
+    expect sue.put("{other}/teams/red/plan", plan_of([])).status() == 200
+    play_days(sue, other, 2, 13)
+    expect replay_of(sue, other, `{}`)[0].scores == brief.scores
   })
 }
 
 test "a replay is for the supervisor of a finished game, and has to fit it" with scenarios {
   with_server(() => {
     sue = sign_up("sue")
-    path = sample_game(sue, days_played: 12)
+    path = start_district(sue, old_market, [steps], days_played: 12)
     (ann, cy) = (recruit(sue, path, "ann", "red"), sign_up("cy"))
     for early in [path, add_district(sue)] {
       expect refusal(sue.post("{early}/replays", `{}`)) == "409 not_finished"
@@ -688,22 +662,17 @@ test "a replay is for the supervisor of a finished game, and has to fit it" with
   })
 }
 
-// Sue's game in the sample town, after three days in which both teams had stalls. Ann is on red and
-// Bob on blue, and Sam and Tom are waiting.
-data Class { path: Text, sue: TestClient, ann: TestClient, sam: TestClient, tom: TestClient }
-
-const class_places: List<Text> = ["ann:red", "bob:blue", "sam", "tom"]
-
-fn start_class() -> Class {
-  sue = sign_up("sue")
-  path = sample_game(sue, days_played: 0)
-  (ann, bob) = (recruit(sue, path, "ann", "red"), recruit(sue, path, "bob", "blue"))
-  expect bob.put("{path}/teams/blue/plan", plan_of([steps])).status() == 200
-  play_days(sue, path, 1, 3)
-  Class { path, sue, ann, sam: applicant(path, "sam"), tom: applicant(path, "tom") }
+// Returns a game in which both teams have had stalls for three days, with Sam and Tom, who are
+// waiting in it.
+fn game_to_hand_over() -> (Game, TestClient, TestClient) {
+  game = start_game(old_market, [steps, Stand { ..steps, team: "blue" }], days_played: 3)
+  (sam, tom) = (applicant(game.path, "sam"), applicant(game.path, "tom"))
+  (game, sam, tom)
 }
 
-// All that a supervisor can read of that game.
+const first_places: List<Text> = ["ann:red", "bo:blue", "sam", "tom"]
+
+// All that a supervisor can read of a game after its third day.
 fn game_as_read(supervisor: TestClient, path: Str) -> List<Text> {
   of_teams = ["red", "blue"].flat_map(team => {
     ["plan", "days", "days/1", "days/2", "days/3", "debrief"].map(part => "/teams/{team}/{part}")
@@ -718,7 +687,7 @@ fn game_as_read(supervisor: TestClient, path: Str) -> List<Text> {
 
 test "a handover gives the successor the game as it stood, and outlasts a crash" with scenarios {
   with_server(() => {
-    Class { path, sue, sam, .. } = start_class()
+    (Game { path, sue, .. }, sam, _) = game_to_hand_over()
     (game, markets) = (game_as_read(sue, path), stored_rows("markets"))
     wait(16h + 30m)  // A night that was set afresh now would be a day later.
     expect hand_over(sue, path, "Sam").status() == 204
@@ -726,7 +695,7 @@ test "a handover gives the successor the game as it stood, and outlasts a crash"
     for _ in 0..2 {
       expect supervises(sam, path) and not supervises(sue, path)
       expect sam.get("/teams").int_at("teams.size") == 0
-      expect places(sam, path) == ["ann:red", "bob:blue", "tom"]
+      expect places(sam, path) == ["ann:red", "bo:blue", "tom"]
       expect game_as_read(sam, path) == game and stored_rows("markets") == markets
       power_loss()
       start([])
@@ -740,7 +709,7 @@ test "a handover gives the successor the game as it stood, and outlasts a crash"
 test "after a handover, the successor runs the district, and only they have to stay"
     with scenarios {
   with_server(() => {
-    Class { path, sue, ann, sam, .. } = start_class()
+    (Game { path, sue, ann, .. }, sam, _) = game_to_hand_over()
     expect hand_over(sue, path, "Sam").status() == 204
     expect seat(sam, path, "tom", "blue").status() == 200
     play_days(sam, path, 4, 4)
@@ -758,7 +727,7 @@ test "after a handover, the successor runs the district, and only they have to s
 
 test "only the supervisor hands a district over, and only to someone who has asked" with scenarios {
   with_server(() => {
-    Class { path, sue, ann, sam, .. } = start_class()
+    (Game { path, sue, ann, .. }, sam, _) = game_to_hand_over()
     eve = sign_up("eve")
     _ = applicant(add_district(sue), "cy")
     no_account = hand_over(sue, path, "zed")
@@ -773,29 +742,29 @@ test "only the supervisor hands a district over, and only to someone who has ask
       expect statuses == [403, 404, 404, 401]
     }
 
-    expect supervises(sue, path) and places(sue, path) == class_places
+    expect supervises(sue, path) and places(sue, path) == first_places
   })
 }
 
 test "a promoter can't take a district over until they've left their team" with scenarios {
   with_server(() => {
-    Class { path, sue, ann, .. } = start_class()
+    (Game { path, sue, ann, .. }, _, _) = game_to_hand_over()
     expect refusal(hand_over(sue, path, "ann")) == "409 successor_on_team"
-    expect ann.get("{path}/teams/blue/plan").status() == 403 and places(sue, path) == class_places
+    expect ann.get("{path}/teams/blue/plan").status() == 403 and places(sue, path) == first_places
 
     expect ann.delete("{path}/promoters/ann").status() == 204 and ask(ann, path).status() == 204
     expect hand_over(sue, path, "ann").status() == 204
-    expect places(ann, path) == ["bob:blue", "sam", "tom"]
+    expect places(ann, path) == ["bo:blue", "sam", "tom"]
   })
 }
 
 test "a district that's handed over counts toward its successor's 20" with scenarios {
   with_server(() => {
-    Class { path, sue, sam, .. } = start_class()
+    (Game { path, sue, .. }, sam, _) = game_to_hand_over()
     for _ in 0..19 { _ = add_district(sue) }
     his = List.filled_by(20, _ => add_district(sam))
     expect refusal(hand_over(sue, path, "sam")) == "409 successor_full"
-    expect places(sue, path) == class_places
+    expect places(sue, path) == first_places
 
     expect sam.delete(his[0]).status() == 204 and hand_over(sue, path, "sam").status() == 204
     expect [sue, sam].map(member => member.post("/districts", two_teams).status()) == [201, 409]
@@ -804,7 +773,7 @@ test "a district that's handed over counts toward its successor's 20" with scena
 
 test "a class list stays through a handover, and applies to the former supervisor" with scenarios {
   with_server(() => {
-    Class { path, sue, sam, .. } = start_class()
+    (Game { path, sue, .. }, sam, _) = game_to_hand_over()
     _ = set_list(sue, path, ["sam", "tom"])
     expect hand_over(sue, path, "sam").status() == 204
     expect sam.get("{path}/class-list").body == `{"names":["sam","tom"]}`
@@ -830,7 +799,7 @@ test "a successor's name matches as it does at login" with scenarios {
 test "a district can be handed over before it has a town, and after its game" with scenarios {
   with_server(() => {
     sue = sign_up("sue")
-    (bare, over) = (add_district(sue), sample_game(sue))
+    (bare, over) = (add_district(sue), start_district(sue, old_market, [steps], days_played: 13))
     sam = applicant(bare, "sam")
     expect hand_over(sue, bare, "sam").status() == 204
     expect sam.put("{bare}/town", commuters("Lee")).status() == 204
@@ -844,7 +813,7 @@ test "a district can be handed over before it has a town, and after its game" wi
 
 test "when two handovers are sent at once, only one is made" with scenarios {
   with_server(() => {
-    Class { path, sue, sam, tom, .. } = start_class()
+    (Game { path, sue, .. }, sam, tom) = game_to_hand_over()
     (names, successors) = (["sam", "tom"], [sam, tom])
     statuses =
       simulate(only: [], () => tasks.map_index(2, i => hand_over(sue, path, names[i]).status()))
@@ -852,7 +821,7 @@ test "when two handovers are sent at once, only one is made" with scenarios {
 
     won = if statuses[0] == 204 { 0 } else { 1 }
     expect [sue, sam, tom].map(member => supervises(member, path)) == [false, won == 0, won == 1]
-    expect places(successors[won], path) == class_places.filter(place => place != names[won])
+    expect places(successors[won], path) == first_places.filter(place => place != names[won])
   })
 }
 
@@ -885,7 +854,9 @@ test "a district can't be handed to a deleted account, or to the next owner of i
 test "a handover as its successor deletes their account leaves no district unsupervised"
     with scenarios {
   with_server(() => {
-    Course { path, sue, bob, sam, .. } = start_course()
+    Game { path, sue, ann, .. } = start_game(old_market, days_played: 3)
+    _ = recruit(sue, path, "cy", "red")
+    sam = applicant(path, "sam")
     giver = each(0, 1)
     replies = simulate(only: [], () => tasks.map_index(2, i => {
       if i == giver { hand_over(sue, path, "sam") } else { sam.delete("/me") }
@@ -902,8 +873,8 @@ test "a handover as its successor deletes their account leaves no district unsup
     }
 
     expect supervises(supervisor, path)
-    expect places(supervisor, path) == ["ann:blue", "bob:red", "cy:red"]
-    expect bob.get("{path}/teams/red/days/3").status() == 200
+    expect places(supervisor, path) == ["ann:red", "bo:blue", "cy:red"]
+    expect ann.get("{path}/teams/red/days/3").status() == 200
   })
 }
 
@@ -923,7 +894,7 @@ test "a handover that's repeated with its idempotency key is made once" with sce
 fn set_up_customer(name: Str) -> Customer {
   supervisor = sign_up(name)
   setup = two_teams.replace("Old", name).replace(`"blue"`, `"blue",` + json.quote(name))
-  path = "/districts/{supervisor.post("/districts", setup).text_at("id")}"
+  path = add_district(supervisor, setup)
   _ = supervisor.put("{path}/town", commuters(name, 3))
   promoter = recruit(supervisor, path, "{name}-red", "red")
   leaver = recruit(supervisor, path, "{name}-blue", "blue")
@@ -933,7 +904,7 @@ fn set_up_customer(name: Str) -> Customer {
   play_days(supervisor, path, 1, 1)
 
   // The finished game is handed to the supervisor.
-  over = "/districts/{promoter.post("/districts", setup).text_at("id")}"
+  over = add_district(promoter, setup)
   _ = ask(supervisor, over)
   expect hand_over(promoter, over, name).status() == 204
   _ = supervisor.put("{over}/town", commuters(name, 1))
@@ -944,7 +915,7 @@ fn set_up_customer(name: Str) -> Customer {
   expect supervisor.post("{over}/replays", changes).status() == 200
 
   // The supervisor plays elsewhere, so that GET /teams has something of theirs to show.
-  elsewhere = "/districts/{promoter.post("/districts", setup).text_at("id")}"
+  elsewhere = add_district(promoter, setup)
   _ = ask(supervisor, elsewhere)
   expect seat(promoter, elsewhere, name, name).status() == 200
 
@@ -984,7 +955,7 @@ test "no sequence of requests breaks a rule" (seed: request_search.Seed) with sc
 test "a rival can't tell that a team has made a plan" with scenarios {
   set_time_limit(5m)
   two_worlds.run(with_server, worlds => {
-    Game { path, ann, bo, .. } = start_game(residents: 1)
+    Game { path, ann, bo, .. } = start_game(station(residents: 1))
     _ = worlds.secretly(
       owner: ann,
       outsiders: [bo, anonymous()],
@@ -1021,7 +992,7 @@ test "a promoter can't tell who else has an account, or plays in another distric
 test "nobody but the supervisor can tell who else is on the class list" with scenarios {
   set_time_limit(5m)
   two_worlds.run(with_server, worlds => {
-    Game { path, sue, ann, .. } = start_game(residents: 1)
+    Game { path, sue, ann, .. } = start_game(station(residents: 1))
     cy = applicant(path, "cy")
     _ = worlds.secretly_either(
       owner: sue,
@@ -1043,12 +1014,11 @@ test "nobody but the supervisor can tell who else is on the class list" with sce
 test "after a whole game, a rival can't tell which of two plans a team played" with scenarios {
   set_time_limit(10m)
   two_worlds.run(with_server, worlds => {
-    sue = sign_up("sue")
-    setup = `{"name":"Old Market","teams":["red","blue"],"selling_days":2,"stall_hours":20}`
-    path = "/districts/{sue.post("/districts", setup).text_at("id")}"
-    expect sue.put("{path}/town", json.encode(fixtures.mirrored_town(1))).status() == 204
-    _ = sue.post("{path}/start", "")
-    (ann, bo) = (recruit(sue, path, "ann", "red"), recruit(sue, path, "bo", "blue"))
+    Game { path, sue, ann, bo } = start_game(Stage {
+      setup: `{"name":"Old Market","teams":["red","blue"],"selling_days":2,"stall_hours":20}`,
+      town: json.encode(fixtures.mirrored_town(1)),
+    })
+
     expect bo.put("{path}/teams/blue/plan", plan_of(fixtures.blue_plan)).status() == 200
     _ = worlds.secretly_either(
       owner: ann,
@@ -1105,44 +1075,16 @@ test "a promoter's places go with their account, in every district" with scenari
   })
 }
 
-// Sue's game in the sample town, after three days in which nobody has made a plan. Bob and Cy are
-// on red and Ann on blue. Sam is waiting, and Eve hasn't asked to join.
-data Course {
-  path: Text,
-  sue: TestClient,
-  bob: TestClient,
-  cy: TestClient,
-  ann: TestClient,
-  sam: TestClient,
-  eve: TestClient,
-}
-
-fn start_course() -> Course {
-  sue = sign_up("sue")
-  setup = `{"name":"Old Market","teams":["red","blue"]}`
-  path = "/districts/{sue.post("/districts", setup).text_at("id")}"
-  _ = sue.put("{path}/town", sample_town.utf8_lossy())
-  _ = sue.post("{path}/start", "")
-  play_days(sue, path, 1, 3)
-  Course {
-    path,
-    sue,
-    bob: recruit(sue, path, "bob", "red"),
-    cy: recruit(sue, path, "cy", "red"),
-    ann: recruit(sue, path, "ann", "blue"),
-    sam: applicant(path, "sam"),
-    eve: sign_up("eve"),
-  }
-}
-
 test "an account can't be deleted while it supervises a district, at any status" with scenarios {
   with_server(() => {
-    Course { path, sue, bob, sam, .. } = start_course()
+    Game { path, sue, ann, .. } = start_game(old_market, days_played: 3)
+    _ = recruit(sue, path, "cy", "red")
+    sam = applicant(path, "sam")
     saved = stored_rows()
     expect refusal(sue.delete("/me")) == "409 still_supervising"
     wait(5s)
     expect stored_rows() == saved
-    expect supervises(sue, path) and bob.get("{path}/teams/red/days/3").status() == 200
+    expect supervises(sue, path) and ann.get("{path}/teams/red/days/3").status() == 200
 
     bare = add_district(sue)
     expect hand_over(sue, path, "sam").status() == 204
@@ -1153,7 +1095,7 @@ test "an account can't be deleted while it supervises a district, at any status"
     expect refusal(sam.delete("/me")) == "409 still_supervising"
     play_days(sam, path, 4, 13)
     expect refusal(sam.delete("/me")) == "409 still_supervising"
-    expect bob.delete("/me").status() == 204 and places(sam, path) == ["ann:blue", "cy:red"]
+    expect ann.delete("/me").status() == 204 and places(sam, path) == ["bo:blue", "cy:red"]
   })
 }
 
@@ -1248,23 +1190,24 @@ fn save_if(promoter: TestClient, if_match: Str, plan_path: Str, body: Str) -> Re
 
 test "a save with If-Match is refused once a teammate has changed the plan" with scenarios {
   with_server(() => {
-    Course { path, sue, bob, cy, ann, .. } = start_course()
+    Game { path, sue, ann, bo } = start_game(old_market, days_played: 3)
+    cy = recruit(sue, path, "cy", "red")
     red = "{path}/teams/red/plan"
-    empty = bob.get(red).header("etag")
+    empty = ann.get(red).header("etag")
     expect cy.get(red).header("etag") == empty
 
-    saved = save_if(bob, empty, red, plan_a)
-    bobs = saved.header("etag")
-    expect saved.status() == 200 and bobs != empty and cy.get(red).header("etag") == bobs
+    saved = save_if(ann, empty, red, plan_a)
+    hers = saved.header("etag")
+    expect saved.status() == 200 and hers != empty and cy.get(red).header("etag") == hers
     expect refusal(save_if(cy, empty, red, plan_b)) == "412 plan_changed"
       and cy.get(red).body == plan_a
 
     play_days(sue, path, 4, 4)
-    expect ann.put("{path}/teams/blue/plan", plan_b).status() == 200
+    expect bo.put("{path}/teams/blue/plan", plan_b).status() == 200
     start([])
-    expect save_if(cy, bobs, red, plan_b).status() == 200
+    expect save_if(cy, hers, red, plan_b).status() == 200
     for reply in [save_if(cy, "*", red, plan_a), cy.put(red, plan_a)] {
-      expect reply.status() == 200 and reply.header("etag") == bobs
+      expect reply.status() == 200 and reply.header("etag") == hers
     }
   })
 }
@@ -1272,11 +1215,12 @@ test "a save with If-Match is refused once a teammate has changed the plan" with
 test "every other refusal of a plan comes before plan_changed, and none has an ETag"
     with scenarios {
   with_server(() => {
-    Course { path, sue, bob, ann, eve, .. } = start_course()
+    Game { path, sue, ann, bo } = start_game(old_market, days_played: 3)
+    eve = sign_up("eve")
     (red, made_up) = ("{path}/teams/red/plan", `"made-up"`)
     expect refusal(save_if(sue, made_up, red, plan_a)) == "412 plan_changed"
-    for tag in [bob.get(red).header("etag"), made_up] {
-      for (outsider, status) in [(ann, 403), (eve, 404), (anonymous(), 401)] {
+    for tag in [ann.get(red).header("etag"), made_up] {
+      for (outsider, status) in [(bo, 403), (eve, 404), (anonymous(), 401)] {
         caller = outsider.with_header("If-Match", tag)
         for refused in [caller.get(red), caller.put(red, plan_a)] {
           expect refused.status() == status and not refused.contains("etag")
@@ -1288,37 +1232,38 @@ test "every other refusal of a plan comes before plan_changed, and none has an E
       (plan_a.replace("Campus Steps", "Nowhere"), "bad_request"),
       (plan_a.replace("11:30", "17:01"), "too_many_hours"),
     ] {
-      expect refusal(save_if(bob, made_up, red, body)) == "400 {problem}"
+      expect refusal(save_if(ann, made_up, red, body)) == "400 {problem}"
     }
 
     expect refusal(save_if(sue, made_up, "{add_district(sue)}/teams/red/plan", plan_a))
       == "409 not_started"
     play_days(sue, path, 4, 10)
-    expect refusal(save_if(bob, made_up, red, plan_a)) == "409 selling_over"
+    expect refusal(save_if(ann, made_up, red, plan_a)) == "409 selling_over"
   })
 }
 
 test "If-Match is a save's only condition, and an empty one names no plan" with scenarios {
   with_server(() => {
-    Course { path, bob, .. } = start_course()
+    Game { path, ann, .. } = start_game(old_market, days_played: 3)
     red = "{path}/teams/red/plan"
-    other = bob.with_header("If-None-Match", "*").with_header("If-Unmodified-Since", "never")
+    other = ann.with_header("If-None-Match", "*").with_header("If-Unmodified-Since", "never")
     etag = other.put(red, plan_a).header("etag")
-    expect refusal(save_if(bob, "", red, plan_b)) == "412 plan_changed"
+    expect refusal(save_if(ann, "", red, plan_b)) == "412 plan_changed"
     expect save_if(other, etag, red, plan_b).status() == 200 and other.get(red).body == plan_b
   })
 }
 
 test "a save that's repeated with its idempotency key gets its first reply" with scenarios {
   with_server(() => {
-    Course { path, bob, cy, .. } = start_course()
-    (red, keyed) = ("{path}/teams/red/plan", with_repeat_key(bob, "a"))
-    empty = bob.get(red).header("etag")
+    Game { path, sue, ann, .. } = start_game(old_market, days_played: 3)
+    cy = recruit(sue, path, "cy", "red")
+    (red, keyed) = ("{path}/teams/red/plan", with_repeat_key(ann, "a"))
+    empty = ann.get(red).header("etag")
     first = save_if(keyed, empty, red, plan_a)
     expect cy.put(red, plan_b).status() == 200
     again = save_if(keyed, empty, red, plan_a)
     expect again.status() == 200 and again.header("etag") == first.header("etag")
-    expect bob.get(red).body == plan_b
+    expect ann.get(red).body == plan_b
   })
 }
 
@@ -1342,14 +1287,15 @@ type Saves = List<(Draft, Condition)> where it.size <= 16
 
 test "a save replaces just the plans that its If-Match names" (saves: Saves) with scenarios {
   with_server(() => {
-    Course { path, bob, cy, ann, .. } = start_course()
+    Game { path, sue, ann, bo } = start_game(old_market, days_played: 3)
+    cy = recruit(sue, path, "cy", "red")
     red = "{path}/teams/red/plan"
-    etags = Draft.all.map(draft => ann.put("{path}/teams/blue/plan", draft.body()).header("etag"))
+    etags = Draft.all.map(draft => bo.put("{path}/teams/blue/plan", draft.body()).header("etag"))
     expect Set.of(etags).size == etags.size
 
     var current = Draft.empty
     for i, (draft, condition) in saves {
-      teammate = [bob, cy][i % 2]
+      teammate = [ann, cy][i % 2]
       reply = match condition {
         :absent => teammate.put(red, draft.body())
         :star => save_if(teammate, "*", red, draft.body())
@@ -1371,7 +1317,7 @@ test "a save replaces just the plans that its If-Match names" (saves: Saves) wit
         current = draft
       }
 
-      shown = bob.get(red)
+      shown = ann.get(red)
       expect shown.body == current.body() and shown.header("etag") == etags[Int(current)]
     }
   })
@@ -1379,22 +1325,24 @@ test "a save replaces just the plans that its If-Match names" (saves: Saves) wit
 
 test "when two saves name the same plan at once, only one replaces it" with scenarios {
   with_server(() => {
-    Course { path, bob, cy, .. } = start_course()
+    Game { path, sue, ann, .. } = start_game(old_market, days_played: 3)
+    cy = recruit(sue, path, "cy", "red")
     red = "{path}/teams/red/plan"
-    (empty, teammates, plans) = (bob.get(red).header("etag"), [bob, cy], [plan_a, plan_b])
+    (empty, teammates, plans) = (ann.get(red).header("etag"), [ann, cy], [plan_a, plan_b])
     statuses = simulate(only: [], () => {
       tasks.map_index(2, i => save_if(teammates[i], empty, red, plans[i]).status())
     })
 
     expect statuses.sorted() == [200, 412]
-    expect bob.get(red).body == if statuses[0] == 200 { plan_a } else { plan_b }
+    expect ann.get(red).body == if statuses[0] == 200 { plan_a } else { plan_b }
   })
 }
 
 test "asking again and again, each time with a new key, saves nothing" with scenarios {
   set_time_limit(120s)
   with_server(() => {
-    Course { path, sam, .. } = start_course()
+    Game { path, .. } = start_game(old_market, days_played: 3)
+    sam = applicant(path, "sam")
     (rows, files) = (stored_rows(), disk_files())
     for i in 0..2_000 {
       expect ask(with_repeat_key(sam, "key-{i}"), path).status() == 204
@@ -1407,7 +1355,9 @@ test "asking again and again, each time with a new key, saves nothing" with scen
 
 test "asking and leaving are done afresh under a used key, but a removal isn't" with scenarios {
   with_server(() => {
-    Course { path, sue, sam, eve, .. } = start_course()
+    Game { path, sue, .. } = start_game(old_market, days_played: 3)
+    sam = applicant(path, "sam")
+    eve = sign_up("eve")
     for name in ["eve", "EVE", "eve"] {
       expect ask(with_repeat_key(eve, "a"), path).status() == 204 and places(sue, path).has("eve")
       expect with_repeat_key(eve, "b").delete("{path}/promoters/{name}").status() == 204
@@ -1429,7 +1379,9 @@ fn rows_but_seats() -> List<scenarios.StoredRow> { stored_rows().filter(it => it
 test "all that a stranger can leave in a district is their place, whatever keys they send"
     with scenarios {
   with_server(() => {
-    Course { path, eve, .. } = start_course()
+    Game { path, .. } = start_game(old_market, days_played: 3)
+    _ = applicant(path, "sam")
+    eve = sign_up("eve")
     (rows, is_waiting) = (rows_but_seats(), each(false, true))
     for i, (method, pattern) in scenarios.served_routes() {
       rest = pattern.strip_prefix("/districts/:id") else continue
@@ -1446,11 +1398,13 @@ test "all that a stranger can leave in a district is their place, whatever keys 
 test "asking and leaving ignore a key that's malformed, or was used for another write"
     with scenarios {
   with_server(() => {
-    Course { path, sue, bob, .. } = start_course()
-    expect with_repeat_key(bob, "used").put("{path}/teams/red/plan", plan_a).status() == 200
-    keyed = with_repeat_key(bob, each("used", "x".repeat(9_000), "caf\u{e9} \"au lait"))
-    expect keyed.delete("{path}/promoters/bob").status() == 204 and ask(keyed, path).status() == 204
-    expect places(sue, path) == ["ann:blue", "bob", "cy:red", "sam"]
+    Game { path, sue, ann, .. } = start_game(old_market, days_played: 3)
+    _ = recruit(sue, path, "cy", "red")
+    _ = applicant(path, "sam")
+    expect with_repeat_key(ann, "used").put("{path}/teams/red/plan", plan_a).status() == 200
+    keyed = with_repeat_key(ann, each("used", "x".repeat(9_000), "caf\u{e9} \"au lait"))
+    expect keyed.delete("{path}/promoters/ann").status() == 204 and ask(keyed, path).status() == 204
+    expect places(sue, path) == ["ann", "bo:blue", "cy:red", "sam"]
   })
 }
 
@@ -1494,7 +1448,8 @@ test "on a server with a key, only setting up a district needs it" with scenario
 
 test "a handover needs no key, and doesn't let its successor set up a district" with scenarios {
   with_server(() => {
-    Class { path, sue, sam, .. } = start_class()
+    Game { path, sue, .. } = start_game(old_market, [steps], days_played: 3)
+    sam = applicant(path, "sam")
     start(["SUPERVISOR_KEY={right_key}"])
     expect hand_over(sue, path, "sam").status() == 204 and supervises(sam, path)
     expect refusal(sam.post("/districts", two_teams)) == "403 supervisor_key"

@@ -40,8 +40,8 @@ pub fn with_repeat_key(client: TestClient, key: Str) -> TestClient {
 pub const two_teams = `{"name":"Old Market","teams":["red","blue"],"selling_days":2}`
 
 // Returns the new district's path.
-pub fn add_district(supervisor: TestClient) -> Text {
-  "/districts/{supervisor.post("/districts", two_teams).text_at("id")}"
+pub fn add_district(supervisor: TestClient, setup: Str = two_teams) -> Text {
+  "/districts/{supervisor.post("/districts", setup).text_at("id")}"
 }
 
 pub fn supervises(member: TestClient, path: Str) -> Bool {
@@ -116,6 +116,8 @@ pub fn plan_of(stands: [Stand]) -> Text {
   json.encode(plan.Plan { stalls: stands.map(it => it.stall) })
 }
 
+// These stalls for the sample town differ only in the length of their talks.
+pub const steps = fixtures.stand("red", "Campus Steps", 540, 690, 15, :big_data)
 pub const stand_a = fixtures.stand("red", "Campus Steps", 540, 690, 10, :big_data)
 pub const stand_b = fixtures.stand("red", "Campus Steps", 540, 690, 12, :big_data)
 pub const plan_a = plan_of([stand_a])
@@ -137,4 +139,48 @@ pub fn what_if(changes: [(Str, Int, List<Stand>)]) -> Text {
       Change { team, from_day, stalls: stands.map(it => it.stall) }
     }),
   })
+}
+
+// What a game is played in, as the bodies of POST /districts and PUT …/town.
+pub data Stage { setup: Text, town: Text }
+
+// A game of five days among the commuters, which suits `station_plan`.
+pub fn station(residents: Int = 40) -> Stage {
+  Stage { setup: two_teams, town: commuters("Lee", residents) }
+}
+
+const sample_town: [u8] = embed "../../sample/old-market.json"
+
+// A game of the default 13 days in the sample town, which suits the stalls on Campus Steps.
+pub const old_market = Stage {
+  setup: `{"name":"Old Market","teams":["red","blue"]}`,
+  town: sample_town.utf8_lossy(),
+}
+
+// Returns the path of a game that has started, and has no promoters. Each team has its own `stands`
+// from day 1, and one that has none hasn't made a plan.
+pub fn start_district(
+  supervisor: TestClient,
+  stage: Stage,
+  stands: [Stand] = [],
+  days_played: Int = 0,
+) -> Text {
+  path = add_district(supervisor, stage.setup)
+  expect supervisor.put("{path}/town", stage.town).status() == 204
+  expect supervisor.post("{path}/start", "").text_at("status") == "playing"
+  for team, own in stands.group_by(it => it.team) {
+    expect supervisor.put("{path}/teams/{team}/plan", plan_of(own)).status() == 200
+  }
+
+  play_days(supervisor, path, 1, days_played)
+  path
+}
+
+// Sue supervises, Ann is on red and Bo is on blue. A scene adds anyone else that it needs.
+pub data Game { path: Text, sue: TestClient, ann: TestClient, bo: TestClient }
+
+pub fn start_game(stage: Stage = station(), stands: [Stand] = [], days_played: Int = 0) -> Game {
+  sue = sign_up("sue")
+  path = start_district(sue, stage, stands, days_played)
+  Game { path, sue, ann: recruit(sue, path, "ann", "red"), bo: recruit(sue, path, "bo", "blue") }
 }
