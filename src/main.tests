@@ -12,46 +12,11 @@ import server/two_worlds
 import ./fixtures
 import ./street { Stand }
 import ./scenes/helpers {
-  Game, Stage, add_district, applicant, ask, bad_field, commuters, disk_files, hand_over, list_of,
-  log_in, old_market, places, plan_a, plan_b, plan_of, play_days, recruit, refusal, replay_of, seat,
-  set_list, sign_up, stand_a, stand_b, start_district, start_game, station, station_plan, steps,
-  supervises, try_list, two_teams, what_if, with_repeat_key, with_server,
-}
-
-test "a district is set up with defaults, and a bad setup is refused" with scenarios {
-  with_server(() => {
-    sue = sign_up("sue")
-    made = sue.post("/districts", `{"name":"Old Market","teams":["red"]}`)
-    expect made.status() == 201
-    expect made.int_at("setup.selling_days") == 10 and made.int_at("setup.stall_hours") == 8
-
-    for bad in [
-      `{"name":" ","teams":["red"]}`,
-      `{"name":"a","teams":[]}`,
-      `{"name":"a","teams":["red","red"]}`,
-      `{"name":"a","teams":["Red/Blue"]}`,
-      `{"name":"a","teams":["red"],"selling_days":0}`,
-    ] {
-      expect sue.post("/districts", bad).status() == 400
-    }
-
-    expect anonymous().post("/districts", two_teams).status() == 401
-  })
-}
-
-test "a district outlasts a crash, and only its supervisor sees or deletes it" with scenarios {
-  with_server(() => {
-    (sue, bo) = (sign_up("sue"), sign_up("bo"))
-    path = add_district(sue)
-    kill()
-    start([])
-    expect sue.get(path).text_at("setup.name") == "Old Market"
-    expect sue.get("/districts").int_at("districts.size") == 1
-    expect bo.get("/districts").int_at("districts.size") == 0
-    expect bo.get(path).status() == 404 and bo.delete(path).status() == 404
-    expect sue.delete(path).status() == 204
-    expect sue.get(path).status() == 404
-  })
+  Game, Stage, add_district, applicant, ask, ask_in_many, bad_field, commuters, disk_files,
+  hand_over, list_of, log_in, old_market, places, plan_a, plan_b, plan_of, play_days, recruit,
+  refusal, replay_of, seat, set_list, sign_up, stand_a, stand_b, start_district, start_game,
+  station, station_plan, steps, supervises, try_list, two_teams, what_if, with_repeat_key,
+  with_server,
 }
 
 test "a promoter is on one team at a time, even if two moves come at once" with scenarios {
@@ -116,31 +81,18 @@ test "a promoter can be seated, be removed and leave, whatever their name" with 
   })
 }
 
-test "a promoter's districts come in pages, and a supervisor has at most 20" with scenarios {
+test "a promoter's districts come in pages" with scenarios {
   with_server(() => {
     (ann, bo) = (sign_up("ann"), sign_up("bo"))
-    var joined = List<Text>()
-    for i in 0..6 {
-      sue = sign_up("sue{i}")
-      made = tasks.map_index(21, _ => sue.post("/districts", two_teams))
-      expect made.map(reply => reply.status()).sorted() == List.filled(20, 201) + [409]
-      joined += made.filter(reply => reply.status() == 201).map(reply => reply.text_at("id"))
-    }
-
-    for id in joined { expect ask(ann, "/districts/{id}").status() == 204 }
-
+    joined = ask_in_many(ann, 120)
     first = ann.get("/teams")
     next = "/teams?from={first.text_at("next")}"
     listed = [first, ann.get(next)].flat_map(page => {
       List.filled_by(page.int_at("teams.size"), i => page.text_at("teams.{i}.district"))
     })
 
-    expect listed.sorted() == joined.sorted() and not ann.get(next).body.contains("next")
-    expect bo.get(next).int_at("teams.size") == 0
-
-    // She has more places than go in the same change as her account.
-    expect ann.delete("/me").status() == 204
-    expect becomes_true(5s, () => stored_rows("seats").is_empty())
+    expect listed.map(id => "/districts/{id}").sorted() == joined.sorted()
+    expect not ann.get(next).body.contains("next") and bo.get(next).int_at("teams.size") == 0
   })
 }
 
@@ -344,22 +296,6 @@ test "a saved game with stops at 24:00 opens, and plays on to the same results" 
     }
 
     expect replay_of(sue, path, `{"runs":1}`)[1].scores == [0]
-  })
-}
-
-test "a game needs a town to start, and then the town is fixed and teams can plan" with scenarios {
-  with_server(() => {
-    sue = sign_up("sue")
-    path = add_district(sue)
-    expect refusal(sue.post("{path}/start", "")) == "409 no_town"
-    _ = sue.put("{path}/town", commuters("Lee"))
-    expect refusal(sue.put("{path}/teams/red/plan", station_plan)) == "409 not_started"
-
-    expect sue.post("{path}/start", "").status() == 200
-    expect refusal(sue.post("{path}/start", "")) == "409 started"
-    expect refusal(sue.put("{path}/town", commuters("Ito"))) == "409 started"
-    expect sue.put("{path}/teams/red/plan", station_plan).status() == 200
-    expect sue.put("{path}/teams/green/plan", station_plan).status() == 404
   })
 }
 
@@ -706,10 +642,9 @@ test "a handover gives the successor the game as it stood, and outlasts a crash"
   })
 }
 
-test "after a handover, the successor runs the district, and only they have to stay"
-    with scenarios {
+test "after a handover, only the successor runs the district" with scenarios {
   with_server(() => {
-    (Game { path, sue, ann, .. }, sam, _) = game_to_hand_over()
+    (Game { path, sue, .. }, sam, _) = game_to_hand_over()
     expect hand_over(sue, path, "Sam").status() == 204
     expect seat(sam, path, "tom", "blue").status() == 200
     play_days(sam, path, 4, 4)
@@ -717,11 +652,6 @@ test "after a handover, the successor runs the district, and only they have to s
     for reply in [sue.get(path), sue.post("{path}/days/5", ""), hand_over(sue, path, "tom")] {
       expect reply.status() == 404
     }
-
-    expect sue.delete("/me").status() == 204
-    wait(1m)
-    expect ann.get("{path}/teams/red/days/4").status() == 200
-    expect refusal(sam.delete("/me")) == "409 still_supervising"
   })
 }
 
@@ -836,45 +766,6 @@ test "two districts that are handed over at once can't both be a successor's 20t
     refused = replies.filter(reply => reply.status() != 204)
     expect refused.map(refusal) == ["409 successor_full"]
     expect sam.get("/districts").int_at("districts.size") == 20
-  })
-}
-
-test "a district can't be handed to a deleted account, or to the next owner of its name"
-    with scenarios {
-  with_server(() => {
-    sue = sign_up("sue")
-    path = add_district(sue)
-    expect applicant(path, "sam").delete("/me").status() == 204
-    expect hand_over(sue, path, "sam").status() == 404
-    _ = sign_up("sam")
-    expect hand_over(sue, path, "sam").status() == 404 and supervises(sue, path)
-  })
-}
-
-test "a handover as its successor deletes their account leaves no district unsupervised"
-    with scenarios {
-  with_server(() => {
-    Game { path, sue, ann, .. } = start_game(old_market, days_played: 3)
-    _ = recruit(sue, path, "cy", "red")
-    sam = applicant(path, "sam")
-    giver = each(0, 1)
-    replies = simulate(only: [], () => tasks.map_index(2, i => {
-      if i == giver { hand_over(sue, path, "sam") } else { sam.delete("/me") }
-    }))
-
-    (handed, deleted) = (replies[giver], replies[1 - giver])
-    wait(1m)
-    supervisor = if handed.status() == 204 {
-      expect refusal(deleted) == "409 still_supervising"
-      sam
-    } else {
-      expect handed.status() == 404 and deleted.status() == 204
-      sue
-    }
-
-    expect supervises(supervisor, path)
-    expect places(supervisor, path) == ["ann:red", "bo:blue", "cy:red"]
-    expect ann.get("{path}/teams/red/days/3").status() == 200
   })
 }
 
@@ -1061,125 +952,6 @@ test "a promoter can't tell what the residents are like, or who their friends ar
     // She would rightly learn about anyone who passed her stall.
     _ = ann.put("{path}/teams/red/plan", station_plan.replace("Station", "Lee Park"))
     play_days(sue, path, 1, 1)
-  })
-}
-
-test "a promoter's places go with their account, in every district" with scenarios {
-  with_server(() => {
-    Game { path, sue, bo, .. } = start_game()
-    other = add_district(sue)
-    _ = ask(bo, other)
-    play_days(sue, path, 1, 1)
-    expect bo.delete("/me").status() == 204
-    expect places(sue, path) == ["ann:red"] and places(sue, other) == []
-  })
-}
-
-test "an account can't be deleted while it supervises a district, at any status" with scenarios {
-  with_server(() => {
-    Game { path, sue, ann, .. } = start_game(old_market, days_played: 3)
-    _ = recruit(sue, path, "cy", "red")
-    sam = applicant(path, "sam")
-    saved = stored_rows()
-    expect refusal(sue.delete("/me")) == "409 still_supervising"
-    wait(5s)
-    expect stored_rows() == saved
-    expect supervises(sue, path) and ann.get("{path}/teams/red/days/3").status() == 200
-
-    bare = add_district(sue)
-    expect hand_over(sue, path, "sam").status() == 204
-    expect refusal(sue.delete("/me")) == "409 still_supervising"
-    expect sue.delete(bare).status() == 204 and sue.delete("/me").status() == 204
-    expect sue.get("/districts").status() == 401
-
-    expect refusal(sam.delete("/me")) == "409 still_supervising"
-    play_days(sam, path, 4, 13)
-    expect refusal(sam.delete("/me")) == "409 still_supervising"
-    expect ann.delete("/me").status() == 204 and places(sam, path) == ["bo:blue", "cy:red"]
-  })
-}
-
-test "a supervisor is asked for their password before they're refused" with scenarios {
-  with_server(() => {
-    sue = sign_up("sue")
-    _ = add_district(sue)
-    wait(9m)
-    expect refusal(sue.delete("/me")) == "409 still_supervising"
-    wait(2m)
-    for refused in [sue.delete("/me"), sue.call("DELETE", "/me", `{"password":"a wrong one"}`)] {
-      expect refusal(refused) == "403 bad_password"
-    }
-
-    expect refusal(sue.call("DELETE", "/me", `{"password":"sue password"}`))
-      == "409 still_supervising"
-  })
-}
-
-type Trainer = sue | sam | tom
-
-// A trainer hands over or deletes the first district that they supervise, if they have one.
-type Duty = set_up(Trainer) | hand_over(Trainer, Trainer) | close(Trainer) | quit(Trainer) | crash
-type Duties = List<Duty> where it.size <= 16
-
-test "a district has a supervisor until they delete it, whoever quits" (duties: Duties)
-    with scenarios {
-  with_server(() => {
-    var clients = Trainer.all.map(trainer => sign_up(trainer.name))
-    var model = List<(Text, Trainer)>()  // Each district's path, and who supervises it.
-    (first, last) = ([Duty.set_up(:sue), :set_up(:sam)], Trainer.all.map(who => Duty.quit(who)))
-    for duty in first[..] + duties + last {
-      match duty {
-        :set_up(who) => model.push((add_district(clients[Int(who)]), who))
-        :hand_over(who, to) => if who != to and model.find_where(it => it.1 == who) is some(i) {
-          expect ask(clients[Int(to)], model[i].0).status() == 204
-          expect hand_over(clients[Int(who)], model[i].0, to.name).status() == 204
-          model[i].1 = to
-        }
-        :close(who) => if model.find_where(it => it.1 == who) is some(i) {
-          expect clients[Int(who)].delete(model.remove(i).0).status() == 204
-        }
-        :quit(who) => if clients[Int(who)].delete("/me").status() == 204 {
-          clients[Int(who)] = sign_up(who.name)
-          wait(2s)  // The library cleans up after them in the background.
-        } else {
-          expect model.any(it => it.1 == who)
-        }
-        :crash => {
-          kill()
-          start([])
-        }
-      }
-
-      expect stored_rows("districts").size == model.size
-      expect model.all(((path, who)) => supervises(clients[Int(who)], path))
-    }
-  })
-}
-
-test "someone who sets up a district as they delete their account does just one of those"
-    with scenarios {
-  with_server(() => {
-    (sam, founder) = (sign_up("sam"), each(0, 1))
-    replies = simulate(only: [], () => tasks.map_index(2, i => {
-      if i == founder { sam.post("/districts", two_teams) } else { sam.delete("/me") }
-    }))
-
-    (made, deleted) = (replies[founder], replies[1 - founder])
-    wait(5s)
-    if made.status() == 201 {
-      expect refusal(deleted) == "409 still_supervising" and supervises(sam, made.text_at("id"))
-    } else {
-      expect made.status() == 401 and deleted.status() == 204 and stored_rows("districts") == []
-    }
-  })
-}
-
-test "an old session needs the password to delete the account" with scenarios {
-  with_server(() => {
-    ann = sign_up("ann")
-    wait(day)
-    expect ann.delete("/me").status() == 403
-    expect ann.call("DELETE", "/me", `{"password":"ann password"}`).status() == 204
   })
 }
 

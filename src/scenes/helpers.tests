@@ -61,6 +61,14 @@ pub fn applicant(path: Str, name: Str) -> TestClient {
   promoter
 }
 
+// Sets up that many districts, has the promoter ask to join each, and returns their paths.
+pub fn ask_in_many(promoter: TestClient, count: Int) -> List<Text> {
+  supervisors = List.filled_by(count.ceil_div(20), i => sign_up("sue{i}"))
+  paths = List.filled_by(count, i => add_district(supervisors[i / 20]))
+  for path in paths { expect ask(promoter, path).status() == 204 }
+  paths
+}
+
 pub fn seat(supervisor: TestClient, path: Str, promoter: Str, team: Str) -> Reply {
   supervisor.put("{path}/promoters/{promoter}", json.object().put("team", team).finish())
 }
