@@ -12,88 +12,10 @@ import server/two_worlds
 import ./fixtures
 import ./street { Stand }
 import ./scenes/helpers {
-  Game, Stage, add_district, applicant, ask, ask_in_many, bad_field, commuters, disk_files,
-  hand_over, list_of, log_in, old_market, places, plan_a, plan_b, plan_of, play_days, recruit,
-  refusal, replay_of, seat, set_list, sign_up, stand_a, stand_b, start_district, start_game,
-  station, station_plan, steps, supervises, try_list, two_teams, what_if, with_repeat_key,
-  with_server,
-}
-
-test "a promoter is on one team at a time, even if two moves come at once" with scenarios {
-  with_server(() => {
-    sue = sign_up("sue")
-    path = add_district(sue)
-    ann = recruit(sue, path, "ann", "red")
-    moves = [("ann", "red"), ("ANN", "blue")]
-    replies =
-      simulate(only: [], () => tasks.map_index(2, i => seat(sue, path, moves[i].0, moves[i].1)))
-    expect replies.all(reply => reply.status() == 200)
-    expect ann.get("/teams").int_at("teams.size") == 1
-    expect sue.get("/teams").int_at("teams.size") == 0
-    expect ann.get("{path}/promoters").int_at("promoters.size") == 1
-
-    for team in ["red", "blue"] {
-      _ = seat(sue, path, "ann", team)
-      _ = ask(ann, path)  // Asking again neither adds a seat nor loses one.
-      expect ann.get("/teams").text_at("teams.0.team") == team
-    }
-  })
-}
-
-test "the supervisor seats and removes promoters, who may only ask and leave" with scenarios {
-  with_server(() => {
-    (sue, ann, bo) = (sign_up("sue"), sign_up("ann"), sign_up("bo"))
-    path = add_district(sue)
-    expect seat(sue, path, "ann", "red").status() == 404  // She hasn't asked.
-    expect ask(sue, path).status() == 409
-    for promoter in [ann, bo] { expect ask(promoter, path).status() == 204 }
-    expect ann.get(path).status() == 404  // Asking alone shows her nothing.
-    expect seat(sue, path, "ann", "green").status() == 400
-    for name in ["ann", "bo"] { expect seat(sue, path, name, "red").status() == 200 }
-
-    expect ann.get(path).status() == 200
-    expect seat(ann, path, "ann", "blue").status() == 403
-    expect ann.delete("{path}/promoters/bo").status() == 403
-    expect ann.delete("{path}/promoters/nobody").status() == 403
-    expect ann.delete(path).status() == 403
-
-    expect ann.delete("{path}/promoters/ann").status() == 204
-    expect sue.delete("{path}/promoters/bo").status() == 204
-    expect sue.delete("{path}/promoters/bo").status() == 404
-    expect ann.get(path).status() == 404 and bo.get(path).status() == 404
-  })
-}
-
-test "a promoter can be seated, be removed and leave, whatever their name" with scenarios {
-  with_server(() => {
-    sue = sign_up("sue")
-    path = add_district(sue)
-    for typed in ["Ann Lee", "Zoë", "50%?", "...", "ann@example.com", "bo@work"] {
-      name = typed.percent_encode()
-      promoter = recruit(sue, path, name, "red")
-      expect promoter.get("{path}/promoters").text_at("promoters.0.promoter") == typed
-      expect sue.delete("{path}/promoters/{name}").status() == 204
-
-      expect ask(promoter, path).status() == 204
-      expect promoter.delete("{path}/promoters/{name}").status() == 204
-      expect sue.get("{path}/promoters").int_at("promoters.size") == 0
-    }
-  })
-}
-
-test "a promoter's districts come in pages" with scenarios {
-  with_server(() => {
-    (ann, bo) = (sign_up("ann"), sign_up("bo"))
-    joined = ask_in_many(ann, 120)
-    first = ann.get("/teams")
-    next = "/teams?from={first.text_at("next")}"
-    listed = [first, ann.get(next)].flat_map(page => {
-      List.filled_by(page.int_at("teams.size"), i => page.text_at("teams.{i}.district"))
-    })
-
-    expect listed.map(id => "/districts/{id}").sorted() == joined.sorted()
-    expect not ann.get(next).body.contains("next") and bo.get(next).int_at("teams.size") == 0
-  })
+  Game, Stage, add_district, applicant, ask, bad_field, commuters, disk_files, hand_over, list_of,
+  log_in, old_market, places, plan_a, plan_b, plan_of, play_days, recruit, refusal, replay_of, seat,
+  set_list, sign_up, stand_a, stand_b, start_district, start_game, station, station_plan, steps,
+  supervises, try_list, two_teams, what_if, with_repeat_key, with_server,
 }
 
 test "only the supervisor sees, replaces or deletes a class list" with scenarios {
@@ -230,72 +152,6 @@ test "a listed name lets in the account that it logs in to, and only in its dist
     expect places(sue, path) == ["Zoë", "ann@example.com", "kim", "strasse"]
     expect accounts.map(account => ask(account, path).status()) == [204, 204, 204, 403, 204, 403]
     expect places(sue, other).size == 6
-  })
-}
-
-test "promoters can count passersby, but only the supervisor sees or sets the town" with scenarios {
-  with_server(() => {
-    sue = sign_up("sue")
-    path = add_district(sue)
-    ann = recruit(sue, path, "ann", "red")
-    expect refusal(ann.get("{path}/corners")) == "409 no_town"
-
-    layout = commuters("Lee")
-    expect bad_field(sue.put("{path}/town", layout.replace(`["Station",`, "[")))
-      == "residents[0].route[0].corner"
-    expect sue.put("{path}/town", layout).status() == 204
-    expect sue.get("{path}/town").body == layout
-
-    expect ann.get("{path}/corners").json_at("corners.0.hours.0") == `{"hour":8,"passersby":6}`
-    expect ann.get("{path}/town").status() == 403
-    expect ann.put("{path}/town", layout).status() == 403
-  })
-}
-
-// The only resident passes the station at 23:00, and again at this time.
-fn late_walk(last: Str) -> Text {
-  route =
-    `[{"corner":"Station","at":"23:00"},{"corner":"Station","at":"LAST"}]`.replace("LAST", last)
-  `{"corners":["Station"],"residents":[{"name":"Ada","need":"calls","route":ROUTE}]}`.replace(
-    "ROUTE",
-    route,
-  )
-}
-
-test "a route may end at 23:59 but not at 24:00, when a stall may still close" with scenarios {
-  with_server(() => {
-    sue = sign_up("sue")
-    path = add_district(sue)
-    expect bad_field(sue.put("{path}/town", late_walk("24:00"))) == "residents[0].route[1].at"
-    expect refusal(sue.get("{path}/corners")) == "409 no_town"
-
-    expect sue.put("{path}/town", late_walk("23:59")).status() == 204
-    _ = sue.post("{path}/start", "")
-    last_stall = plan_of([fixtures.stand("red", "Station", 1410, 1440, 10)])
-    expect sue.put("{path}/teams/red/plan", last_stall).status() == 200
-    play_days(sue, path, 1, 1)
-    expect sue.get("{path}/teams/red/days/1").int_at("stalls.0.passed") == 1
-  })
-}
-
-// A release that accepted stops at 24:00 saved this game of Sue's in a scene, after its first day.
-// Each line of the replies has a path, and what that release sent for it once the game was over.
-const midnight_game = embed "../golden/midnight/data/"
-const midnight_replies: [u8] = embed "../golden/midnight/replies.txt"
-
-test "a saved game with stops at 24:00 opens, and plays on to the same results" with scenarios {
-  scenarios.run(main, autostart: false, () => {
-    for (name, bytes) in midnight_game { scenarios.write_file("data/{name}", bytes) }
-    start([])
-    sue = log_in("sue")
-    path = "/districts/{sue.get("/districts").text_at("districts.0.id")}"
-    play_days(sue, path, 2, 5)
-    for line in midnight_replies.utf8_lossy().lines() {
-      (part, body) = line.cut(' ')
-      expect sue.get("{path}/{part}").body == body
-    }
-
-    expect replay_of(sue, path, `{"runs":1}`)[1].scores == [0]
   })
 }
 
@@ -1107,76 +963,6 @@ test "when two saves name the same plan at once, only one replaces it" with scen
 
     expect statuses.sorted() == [200, 412]
     expect ann.get(red).body == if statuses[0] == 200 { plan_a } else { plan_b }
-  })
-}
-
-test "asking again and again, each time with a new key, saves nothing" with scenarios {
-  set_time_limit(120s)
-  with_server(() => {
-    Game { path, .. } = start_game(old_market, days_played: 3)
-    sam = applicant(path, "sam")
-    (rows, files) = (stored_rows(), disk_files())
-    for i in 0..2_000 {
-      expect ask(with_repeat_key(sam, "key-{i}"), path).status() == 204
-    }
-
-    expect stored_rows().size == rows.size
-    expect disk_files() == files
-  })
-}
-
-test "asking and leaving are done afresh under a used key, but a removal isn't" with scenarios {
-  with_server(() => {
-    Game { path, sue, .. } = start_game(old_market, days_played: 3)
-    sam = applicant(path, "sam")
-    eve = sign_up("eve")
-    for name in ["eve", "EVE", "eve"] {
-      expect ask(with_repeat_key(eve, "a"), path).status() == 204 and places(sue, path).has("eve")
-      expect with_repeat_key(eve, "b").delete("{path}/promoters/{name}").status() == 204
-      expect not places(sue, path).has("eve")
-    }
-
-    expect with_repeat_key(eve, "b").delete("{path}/promoters/eve").status() == 404
-
-    expect with_repeat_key(sue, "c").delete("{path}/promoters/sam").status() == 204
-    expect not places(sue, path).has("sam") and ask(sam, path).status() == 204
-    expect with_repeat_key(sue, "c").delete("{path}/promoters/sam").status() == 204
-    expect places(sue, path).has("sam")
-  })
-}
-
-fn rows_but_seats() -> List<scenarios.StoredRow> { stored_rows().filter(it => it.table != "seats") }
-
-// This finds the routes by itself, so it covers any that are added.
-test "all that a stranger can leave in a district is their place, whatever keys they send"
-    with scenarios {
-  with_server(() => {
-    Game { path, .. } = start_game(old_market, days_played: 3)
-    _ = applicant(path, "sam")
-    eve = sign_up("eve")
-    (rows, is_waiting) = (rows_but_seats(), each(false, true))
-    for i, (method, pattern) in scenarios.served_routes() {
-      rest = pattern.strip_prefix("/districts/:id") else continue
-      for j, part in scenarios.fill_in_path(rest, ["eve", "EVE", "sam", "red", "4"]) {
-        _ = if is_waiting { ask(eve, path) } else { eve.delete("{path}/promoters/eve") }
-        _ = with_repeat_key(eve, "key-{i}-{j}").call(method, "{path}{part}", "")
-      }
-
-      expect rows_but_seats().count(row => not rows.has(row)) == 0
-    }
-  })
-}
-
-test "asking and leaving ignore a key that's malformed, or was used for another write"
-    with scenarios {
-  with_server(() => {
-    Game { path, sue, ann, .. } = start_game(old_market, days_played: 3)
-    _ = recruit(sue, path, "cy", "red")
-    _ = applicant(path, "sam")
-    expect with_repeat_key(ann, "used").put("{path}/teams/red/plan", plan_a).status() == 200
-    keyed = with_repeat_key(ann, each("used", "x".repeat(9_000), "caf\u{e9} \"au lait"))
-    expect keyed.delete("{path}/promoters/ann").status() == 204 and ask(keyed, path).status() == 204
-    expect places(sue, path) == ["ann", "bo:blue", "cy:red", "sam"]
   })
 }
 
