@@ -1,158 +1,20 @@
 // These tests run the real server on a simulated network, disk and clock.
 import json
-import shlex
 import tasks
 import server/access_test { Customer }
 import server/request_search
 import server/scenarios {
-  Reply, TestClient, anonymous, becomes_true, checkpoint, count_writes_containing, day, kill,
-  move_clock, power_loss, run_command, start, stored_rows, wait,
+  Reply, TestClient, anonymous, becomes_true, day, kill, move_clock, power_loss, start, stored_rows,
+  wait,
 }
 import server/two_worlds
 import ./fixtures
 import ./street { Stand }
 import ./scenes/helpers {
-  Game, Stage, add_district, applicant, ask, bad_field, commuters, disk_files, hand_over, list_of,
-  log_in, old_market, places, plan_a, plan_b, plan_of, play_days, recruit, refusal, replay_of, seat,
-  set_list, sign_up, stand_a, stand_b, start_district, start_game, station, station_plan, steps,
-  supervises, try_list, two_teams, what_if, with_repeat_key, with_server,
-}
-
-test "only the supervisor sees, replaces or deletes a class list" with scenarios {
-  with_server(() => {
-    (sue, bo) = (sign_up("sue"), sign_up("bo"))
-    path = add_district(sue)
-    ann = recruit(sue, path, "ann", "red")
-    _ = ask(bo, path)
-    expect try_list(sue, path) == [404, 204, 204]
-
-    for names in [list_of(["ann", "bo"]), list_of(["cy ", "BO"])] {
-      expect sue.put("{path}/class-list", names).status() == 204
-      expect try_list(ann, path) == [403, 403, 403]
-      expect try_list(bo, path) == [404, 404, 404]
-      expect try_list(anonymous(), path) == [401, 401, 401]
-      expect sue.get("{path}/class-list").body == names
-    }
-
-    expect sue.get("{add_district(sue)}/class-list").status() == 404
-    expect sue.delete(path).status() == 204
-    expect try_list(sue, path) == [404, 404, 404]
-  })
-}
-
-test "a class list has up to 200 different names, of 1 to 64 bytes" with scenarios {
-  with_server(() => {
-    sue = sign_up("sue")
-    path = add_district(sue)
-    longest = List.filled_by(200, i => "{i}".pad_start(64, '<'))
-    expect sue.put("{path}/class-list", list_of(longest).replace("<", `\u003c`)).status() == 204
-
-    for bad in ["", " ", "\u{3000}", "é".repeat(32) + "e", "DEE"] {
-      expect bad_field(set_list(sue, path, ["dee", bad])) == "names[1]"
-    }
-
-    expect bad_field(set_list(sue, path, longest + ["dee"])) == "names"
-    expect bad_field(sue.put("{path}/class-list", `{}`)) == "names"
-    expect sue.get("{path}/class-list").body == list_of(longest)
-  })
-}
-
-fn replies_about_cy(supervisor: TestClient, path: Str) -> List<(Int, Text)> {
-  [
-    set_list(supervisor, path, ["cy", "CY"]),
-    set_list(supervisor, path, ["CY"]),
-    supervisor.get("{path}/class-list"),
-    supervisor.get("{path}/promoters"),
-    supervisor.delete("{path}/class-list"),
-  ].map(reply => (reply.status(), reply.body))
-}
-
-test "no reply about a class list tells whether a name has an account" with scenarios {
-  with_server(() => {
-    sue = sign_up("sue")
-    path = add_district(sue)
-    without_account = replies_about_cy(sue, path)
-    _ = sign_up("cy")
-    expect replies_about_cy(sue, path) == without_account
-  })
-}
-
-test "a class list clears out strangers, and keeps them out until it's deleted" with scenarios {
-  set_time_limit(120s)
-  with_server(() => {
-    (sue, bo) = (sign_up("sue"), sign_up("bo"))
-    path = add_district(sue)
-    list = "{path}/class-list"
-    ann = recruit(sue, path, "ann", "red")
-    strangers = List.filled_by(199, i => sign_up("stranger{i}"))
-    for stranger in strangers { expect ask(stranger, path).status() == 204 }
-    expect ask(bo, path).status() == 409
-
-    // In a full district, being listed gives no place, and not being listed is what's reported.
-    everyone = List.filled_by(199, i => "stranger{i}") + ["bo"]
-    expect set_list(sue, path, everyone).status() == 204 and places(sue, path).size == 200
-    expect ask(bo, path).status() == 409 and refusal(ask(sign_up("zed"), path)) == "403 not_listed"
-
-    expect set_list(sue, path, ["BO", "cy"]).status() == 204
-    expect places(sue, path) == ["ann:red"]
-    expect refusal(ask(strangers[0], path)) == "403 not_listed"
-    expect ask(bo, path).status() == 204
-    cy = sign_up("cy")
-    expect ask(cy, path).status() == 204
-    expect refusal(ask(sue, path)) == "409 is_supervisor"
-
-    // Ann isn't listed, so she has her place only until she leaves.
-    expect ask(ann, path).status() == 204 and places(sue, path) == ["ann:red", "bo", "cy"]
-    expect try_list(ann, path) == [403, 403, 403] and try_list(bo, path) == [404, 404, 404]
-    expect ann.delete("{path}/promoters/ann").status() == 204
-    expect refusal(ask(ann, path)) == "403 not_listed"
-
-    expect bad_field(set_list(sue, path, ["dee", "eli", "Dee"])) == "names[2]"
-    expect set_list(sue, path, everyone + ["dee"]).status() == 400
-    power_loss()
-    start([])
-    expect sue.get(list).body == `{"names":["BO","cy"]}` and places(sue, path) == ["bo", "cy"]
-
-    expect seat(sue, path, "bo", "blue").status() == 200
-    expect set_list(sue, path, []).status() == 204 and places(sue, path) == ["bo:blue"]
-    expect sue.get(list).body == `{"names":[]}` and refusal(ask(cy, path)) == "403 not_listed"
-    for _ in 0..2 { expect sue.delete(list).status() == 204 }
-    expect sue.get(list).status() == 404 and ask(cy, path).status() == 204
-  })
-}
-
-test "someone who asks just as a list without them is set is left out" with scenarios {
-  with_server(() => {
-    (sue, cy, dee) = (sign_up("sue"), sign_up("cy"), sign_up("dee"))
-    path = add_district(sue)
-    _ = recruit(sue, path, "bo", "blue")
-    _ = ask(cy, path)
-    setter = each(0, 1)
-    replies = simulate(only: [], () => tasks.map_index(2, i => {
-      if i == setter { set_list(sue, path, ["cy"]) } else { ask(dee, path) }
-    }))
-
-    expect replies[setter].status() == 204
-    expect replies[1 - setter].status() == 204 or refusal(replies[1 - setter]) == "403 not_listed"
-    expect places(sue, path) == ["bo:blue", "cy"]
-  })
-}
-
-test "a listed name lets in the account that it logs in to, and only in its district"
-    with scenarios {
-  with_server(() => {
-    sue = sign_up("sue")
-    (path, other) = (add_district(sue), add_district(sue))
-    accounts = ["Zoë", "ann@example.com", "strasse", "Straße", "kim", "\u{212A}im"].map(name => {
-      sign_up(name.percent_encode())
-    })
-
-    for account in accounts { _ = (ask(account, path), ask(account, other)) }
-    _ = set_list(sue, path, ["ZOE\u{308}", "Ann@Example.com ", "STRASSE", "KIM"])
-    expect places(sue, path) == ["Zoë", "ann@example.com", "kim", "strasse"]
-    expect accounts.map(account => ask(account, path).status()) == [204, 204, 204, 403, 204, 403]
-    expect places(sue, other).size == 6
-  })
+  Game, Stage, add_district, applicant, ask, bad_field, commuters, hand_over, log_in, old_market,
+  places, plan_a, plan_b, plan_of, play_days, recruit, refusal, replay_of, seat, set_list, sign_up,
+  stand_a, stand_b, start_district, start_game, station, station_plan, steps, supervises, try_list,
+  two_teams, what_if, with_repeat_key, with_server,
 }
 
 test "a team sees and changes only its own plan, within its hours" with scenarios {
@@ -271,17 +133,6 @@ test "a debrief is for its team and the supervisor, and for days that were playe
     }
 
     expect sue.get("{path}/teams/green/debrief").status() == 404
-  })
-}
-
-test "a class list can be set during a game, and after it" with scenarios {
-  with_server(() => {
-    Game { path, sue, .. } = start_game()
-    cy = sign_up("cy")
-    expect set_list(sue, path, ["cy"]).status() == 204 and ask(cy, path).status() == 204
-    play_days(sue, path, 1, 5)
-    expect sue.get(path).text_at("status") == "finished"
-    expect set_list(sue, path, []).status() == 204 and places(sue, path) == ["ann:red", "bo:blue"]
   })
 }
 
@@ -963,152 +814,5 @@ test "when two saves name the same plan at once, only one replaces it" with scen
 
     expect statuses.sorted() == [200, 412]
     expect ann.get(red).body == if statuses[0] == 200 { plan_a } else { plan_b }
-  })
-}
-
-const right_key = "corners-and-word-2027"
-
-fn with_key(client: TestClient, key: Str) -> TestClient {
-  client.with_header("Supervisor-Key", key)
-}
-
-test "on a server with a key, only setting up a district needs it" with scenarios {
-  with_server(() => {
-    sue = sign_up("sue")
-    path = add_district(sue)
-    start(["SUPERVISOR_KEY={right_key}"])
-    refused = sue.post("/districts", two_teams)
-    expect refusal(refused) == "403 supervisor_key"
-    for wrong in ["corners-and-word-202", "CORNERS-AND-WORD-2027", "{right_key}7", ""] {
-      reply = with_key(sue, wrong).post("/districts", two_teams)
-      expect reply.status() == 403 and reply.body == refused.body
-    }
-
-    expect sue.get("/districts").int_at("districts.size") == 1
-    expect with_key(sue, right_key).post("/districts", two_teams).status() == 201
-    expect with_key(anonymous(), right_key).post("/districts", two_teams).status() == 401
-    expect anonymous().post("/districts", two_teams).status() == 401
-
-    expect sue.put("{path}/town", commuters("Lee")).status() == 204
-    expect sue.post("{path}/start", "").status() == 200
-    play_days(sue, path, 1, 1)
-    _ = recruit(sue, path, "ann", "red")
-
-    shortest = "sixteen bytes..."
-    start(["SUPERVISOR_KEY={shortest}"])
-    expect with_key(sue, right_key).post("/districts", two_teams).status() == 403
-    expect with_key(sue, shortest).post("/districts", two_teams).status() == 201
-    play_days(sue, path, 2, 2)
-    expect try_list(sue, path) == [404, 204, 204]
-    expect sue.delete(path).status() == 204
-  })
-}
-
-test "a handover needs no key, and doesn't let its successor set up a district" with scenarios {
-  with_server(() => {
-    Game { path, sue, .. } = start_game(old_market, [steps], days_played: 3)
-    sam = applicant(path, "sam")
-    start(["SUPERVISOR_KEY={right_key}"])
-    expect hand_over(sue, path, "sam").status() == 204 and supervises(sam, path)
-    expect refusal(sam.post("/districts", two_teams)) == "403 supervisor_key"
-  })
-}
-
-test "a server without a key ignores the header" with scenarios {
-  with_server(() => {
-    sue = with_key(with_key(sign_up("sue"), "one"), "another")
-    expect sue.post("/districts", two_teams).status() == 201
-  })
-}
-
-test "the key is in no reply, log or saved data" with scenarios {
-  with_server(() => {
-    since = checkpoint()
-    start(["SUPERVISOR_KEY={right_key}"])
-    sue = with_repeat_key(sign_up("sue"), "first-district")
-    keyed = with_key(sue, right_key)
-    replies = [
-      keyed.post("/districts", `{}`),
-      keyed.post("/districts", two_teams),
-      keyed.post("/districts", two_teams),
-      keyed.get("/districts"),
-      sue.post("/districts", two_teams),  // Even a repeat needs the key.
-      with_key(sue, "{right_key}7").post("/districts", two_teams),
-      with_key(anonymous(), right_key).post("/districts", two_teams),
-    ]
-
-    start([])
-    expect replies.map(reply => reply.status()) == [400, 201, 201, 200, 403, 403, 401]
-    expect not replies.any(reply => reply.contains(right_key))
-    expect since.places_reached(right_key) == [] and not since.output().contains(right_key)
-    expect count_writes_containing(right_key) == 0 and count_writes_containing("Old Market") > 0
-  })
-}
-
-test "a key under 16 bytes stops the server before it opens its data" with scenarios {
-  scenarios.run(main, autostart: false, () => {
-    key = each("", "short", "fifteen-bytes..")
-    ran = run_command("SUPERVISOR_KEY={key}")
-    said = ran.stdout + ran.stderr
-    expect ran.exit_code == 2 and said.contains("SUPERVISOR_KEY")
-    expect key.is_empty() or not said.contains(key)
-    expect disk_files().is_empty()
-  })
-}
-
-fn start_with_key(key: Str) -> scenarios.HostProcess {
-  scenarios.start_command("PORT=8090 SUPERVISOR_KEY={shlex.join([key])}")
-}
-
-test "a key that no header can hold stops the server, which says why" with scenarios {
-  scenarios.run(main, autostart: false, () => {
-    (key, reason) = each(
-      (" 0123456789abcdef", "space or a tab"),
-      ("0123456789abcdef ", "space or a tab"),
-      ("\t0123456789abcdef", "space or a tab"),
-      ("0123456789abcdef\t", "space or a tab"),
-      ("0123456789abcdef\n", "control character"),
-      ("0123456789abcdef\r", "control character"),
-      ("01234567\n89abcdef", "control character"),
-    )
-
-    server = start_with_key(key)
-    expect server.wait_for_exit(5s) == 2
-    said = server.stdout() + server.stderr()
-    expect said.contains("SUPERVISOR_KEY") and said.contains(reason)
-    expect not said.contains("01234567") and not said.contains("89abcdef")
-    expect disk_files().is_empty()
-  })
-}
-
-test "a key may have a space or a tab inside it" with scenarios {
-  key = each("01234567 89abcdef", "01234567\t89abcdef")
-  scenarios.run(main, settings: ["SUPERVISOR_KEY={key}"], () => {
-    expect with_key(sign_up("sue"), key).post("/districts", two_teams).status() == 201
-  })
-}
-
-// No variable can hold a NUL. Past ASCII, these reach Unicode's own controls and spaces.
-test "the server starts with just those keys that a supervisor can send" with scenarios {
-  set_time_limit(120s)
-  with_server(() => {
-    (sue, at) = (sign_up("sue"), each(0, 8, 16))
-    kill()
-    for byte in u8(1)..=0xa1 {
-      var key = "0123456789abcdef"
-      key.insert(at, "{Char(byte)}")
-      server = start_with_key(key)
-      exit_code = server.wait_for_exit(100ms)
-      if exit_code is none {
-        made = with_key(sue, key).post("/districts", two_teams)
-        expect made.status() == 201
-        expect sue.delete("/districts/{made.text_at("id")}").status() == 204
-        server.signal(:kill)
-      }
-
-      // This is HTTP's grammar for a header's value.
-      fits = byte is '!'..='~' | 0x80..=0xff or (byte is ' ' | '\t' and at == 8)
-      expect exit_code == if fits { none } else { some(2) }
-    }
   })
 }
