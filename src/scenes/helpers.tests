@@ -127,9 +127,7 @@ pub fn plan_of(stands: [Stand]) -> Text {
 // These stalls for the sample town differ only in the length of their talks.
 pub const steps = fixtures.stand("red", "Campus Steps", 540, 690, 15, :big_data)
 pub const stand_a = fixtures.stand("red", "Campus Steps", 540, 690, 10, :big_data)
-pub const stand_b = fixtures.stand("red", "Campus Steps", 540, 690, 12, :big_data)
 pub const plan_a = plan_of([stand_a])
-pub const plan_b = plan_of([stand_b])
 
 pub fn play_days(supervisor: TestClient, path: Str, first: Int, last: Int) {
   for n in first..=last {
