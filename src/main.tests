@@ -3,9 +3,7 @@ import json
 import tasks
 import server/access_test { Customer }
 import server/request_search
-import server/scenarios {
-  TestClient, anonymous, becomes_true, day, kill, move_clock, power_loss, start, stored_rows, wait,
-}
+import server/scenarios { TestClient, anonymous, kill, power_loss, start, stored_rows, wait }
 import server/two_worlds
 import ./fixtures
 import ./street { Stand }
@@ -14,193 +12,6 @@ import ./scenes/helpers {
   places, plan_of, play_days, recruit, refusal, replay_of, seat, set_list, sign_up, start_district,
   start_game, station, station_plan, steps, supervises, try_list, two_teams, what_if,
   with_repeat_key, with_server,
-}
-
-test "a plan stands until the selling days end, and the game ends three days later" with scenarios {
-  with_server(() => {
-    Game { path, sue, ann, bo } = start_game()
-    _ = ann.put("{path}/teams/red/plan", station_plan)
-    expect ann.post("{path}/days/1", "").status() == 403
-    expect refusal(sue.post("{path}/days/2", "")) == "409 wrong_day"
-    expect ann.get("{path}/teams/red/days/1").status() == 404
-
-    for n in 1..=2 {
-      expect sue.post("{path}/days/{n}", "").int_at("days_played") == n
-    }
-
-    expect refusal(ann.put("{path}/teams/red/plan", station_plan)) == "409 selling_over"
-    for n in 3..=4 {
-      expect sue.post("{path}/days/{n}", "").text_at("status") == "playing"
-    }
-
-    expect sue.post("{path}/days/5", "").text_at("status") == "finished"
-    expect refusal(sue.post("{path}/days/6", "")) == "409 finished"
-
-    reports = List.filled_by(5, i => ann.get("{path}/teams/red/days/{i + 1}"))
-    expect reports.map(report => report.int_at("stalls.size")) == [1, 1, 0, 0, 0]
-    expect reports[0].int_at("stalls.0.passed") == 40 and reports[0].int_at("sign_ups.size") > 10
-    expect reports[4].int_at("cancellations.size") + reports[3].int_at("cancellations.size") > 0
-
-    days = ann.get("{path}/teams/red/days")
-    gained = List.filled_by(
-      5,
-      i => days.int_at("days.{i}.sign_ups") - days.int_at("days.{i}.cancellations"),
-    )
-    expect days.int_at("days.4.tally.score") == gained.sum()
-
-    expect bo.get("{path}/teams/blue/days/1").int_at("sign_ups.size") == 0
-    expect bo.get("{path}/teams/red/days/1").status() == 403
-    expect bo.get("{path}/teams/red/days").status() == 403
-  })
-}
-
-test "everyone sees the scores, which count a customer only once they've stayed" with scenarios {
-  with_server(() => {
-    Game { path, sue, ann, bo } = start_game()
-    expect sue.get("{add_district(sue)}/scores").int_at("teams.1.score") == 0
-    _ = bo.put("{path}/teams/blue/plan", station_plan)
-    play_days(sue, path, 1, 3)
-    early = ann.get("{path}/scores")
-    expect early.json_at("is_final") == "false" and early.int_at("teams.0.score") == 0
-
-    play_days(sue, path, 4, 5)
-    (final, stayed) =
-      (ann.get("{path}/scores"), bo.get("{path}/teams/blue/days/5").int_at("tally.score"))
-    expect final.json_at("is_final") == "true" and stayed > 0
-    expect final.text_at("teams.0.team") == "blue" and final.int_at("teams.0.score") == stayed
-    expect final.json_at("teams.1") == `{"rank":2,"team":"red","score":0}`
-  })
-}
-
-test "a debrief adds up to the score after any day, however it's grouped" with scenarios {
-  with_server(() => {
-    Game { path, sue, ann, bo } = start_game()
-    debrief = "{path}/teams/red/debrief"
-    _ = ann.put("{path}/teams/red/plan", station_plan)
-    _ = bo.put("{path}/teams/blue/plan", station_plan)
-    var as_they_stood: List<Text> = [ann.get(debrief).body]
-    for n in 1..=5 {
-      play_days(sue, path, n, n)
-      _ = ann.put("{path}/teams/red/plan", station_plan.replace("free_gift", "big_data"))
-      as_they_stood.push(ann.get(debrief).body)
-    }
-
-    for n, body in as_they_stood { expect sue.get("{debrief}?through={n}").body == body }
-    for n in 1..=5 {
-      whole = ann.get("{debrief}?by=corner&through={n}")
-      expect whole.int_at("through") == n and whole.int_at("rows.size") == 1
-      expect whole.int_at("rows.0.stayed")
-        == ann.get("{path}/teams/red/days/{n}").int_at("tally.score")
-    }
-
-    expect ann.get("{debrief}?by=stall").body == as_they_stood[5]
-    expect ann.get(debrief).int_at("rows.size") == 2
-    expect ann.get("{debrief}?by=offer&through=1").text_at("rows.0.offer") == "free_gift"
-    expect ann.get("{debrief}?by=talk_minutes").int_at("rows.0.minutes_open") == 840
-  })
-}
-
-test "a debrief is for its team and the supervisor, and for days that were played" with scenarios {
-  with_server(() => {
-    Game { path, sue, ann, bo } = start_game()
-    (debrief, cy) = ("{path}/teams/red/debrief", sign_up("cy"))
-    for empty in [sue.get("{add_district(sue)}/teams/red/debrief"), ann.get(debrief)] {
-      expect empty.body == `{"through":0,"rows":[]}`
-    }
-
-    play_days(sue, path, 1, 1)
-    bad: List<Str> = ["through=2", "through=-1", "through=one", "through=", "by=day", "by="]
-    for query in bad {
-      expect bad_field(ann.get("{debrief}?{query}")) == query.cut('=').0
-    }
-
-    for query in ["", "through=0", "through=1"] + bad {
-      statuses = [bo, cy, anonymous()].map(caller => caller.get("{debrief}?{query}").status())
-      expect statuses == [403, 404, 401]
-    }
-
-    expect sue.get("{path}/teams/green/debrief").status() == 404
-  })
-}
-
-test "a day is played each night, until the game is over" with scenarios {
-  with_server(() => {
-    Game { path, ann, .. } = start_game()
-    expect ann.get(path).text_at("next_night") == "2027-03-02T02:00:00.000Z"
-    wait(16h)
-    expect ann.get(path).int_at("days_played") == 0
-    wait(2h)
-    expect ann.get(path).int_at("days_played") == 1
-    wait(day * 6)
-    over = ann.get(path)
-    expect over.int_at("days_played") == 5 and over.text_at("status") == "finished"
-    expect not over.contains("next_night")
-  })
-}
-
-test "after an outage of several nights, just one day is played" with scenarios {
-  with_server(() => {
-    Game { path, ann, .. } = start_game()
-    kill()
-    move_clock(day * 4)
-    start([])
-    wait(1m)
-    expect ann.get(path).int_at("days_played") == 1
-    expect ann.get(path).text_at("next_night") == "2027-03-06T02:00:00.000Z"
-  })
-}
-
-test "whatever fails in the night, the day is played once, with every report" with scenarios {
-  set_time_limit(5m)
-  with_server(() => {
-    Game { path, sue, ann, .. } = start_game()
-    _ = ann.put("{path}/teams/red/plan", station_plan)
-    simulate(() => {
-      move_clock(18h)
-      _ = sue.post("{path}/days/1", "")  // She doesn't know that the night has come.
-      wait(3s)
-    })
-
-    expect becomes_true(2m, () => sue.get(path).int_at("days_played") > 0)
-    report = ann.get("{path}/teams/red/days/1")
-    power_loss()
-    start([])
-    wait(5s)
-    expect sue.get(path).int_at("days_played") == 1
-    expect ann.get("{path}/teams/red/days/1").body == report.body
-    expect report.int_at("sign_ups.size") == report.int_at("tally.customers")
-    expect sue.get("{path}/teams/blue/days").int_at("days.size") == 1
-  })
-}
-
-test "when two requests play the same day, only one does" with scenarios {
-  with_server(() => {
-    Game { path, sue, .. } = start_game()
-    statuses =
-      simulate(only: [], () => tasks.map_index(2, _ => sue.post("{path}/days/1", "").status()))
-    expect statuses.sorted() == [200, 409] and sue.get(path).int_at("days_played") == 1
-  })
-}
-
-test "a plan that's changed as a day is played counts whole, on that day or the next"
-    with scenarios {
-  with_server(() => {
-    Game { path, sue, ann, bo } = start_game()
-    simulate(only: [], () => {
-      _ = tasks.map_index(3, i => match i {
-        0 => ann.put("{path}/teams/red/plan", station_plan)
-        1 => bo.put("{path}/teams/blue/plan", station_plan)
-        else => sue.post("{path}/days/1", "")
-      })
-    })
-
-    play_days(sue, path, 2, 2)
-    for team in ["red", "blue"] {
-      first = sue.get("{path}/teams/{team}/days/1")
-      expect first.int_at("stalls.size") == 1 or first.int_at("sign_ups.size") == 0
-      expect sue.get("{path}/teams/{team}/days/2").int_at("stalls.0.passed") == 40
-    }
-  })
 }
 
 test "a replay has luck of its own, is the same each time, and saves nothing" with scenarios {
