@@ -1,290 +1,15 @@
-// These tests run the real server on a simulated network, disk and clock.
+// These scenes try every route, for one district's reach into another, a broken rule or a secret
+// that's given away. Each feature's own scenes are in scenes/.
 import json
-import tasks
 import server/access_test { Customer }
 import server/request_search
-import server/scenarios { TestClient, anonymous, kill, power_loss, start, stored_rows, wait }
+import server/scenarios { anonymous }
 import server/two_worlds
 import ./fixtures
-import ./street { Stand }
 import ./scenes/helpers {
-  Game, Stage, add_district, applicant, ask, bad_field, commuters, hand_over, log_in, old_market,
-  places, plan_of, play_days, recruit, refusal, replay_of, seat, set_list, sign_up, start_district,
-  start_game, station, station_plan, steps, supervises, try_list, two_teams, what_if,
-  with_repeat_key, with_server,
-}
-
-test "a replay has luck of its own, is the same each time, and saves nothing" with scenarios {
-  with_server(() => {
-    sue = sign_up("sue")
-    path = start_district(sue, old_market, [steps], days_played: 13)
-    tables = ["districts", "towns", "plans", "markets", "reports"]
-    saved = tables[..].map(table => stored_rows(table))
-
-    first = replay_of(sue, path, `{}`)
-    (red, blue) = (first[0], first[1])
-    expect red.team == "red" and red.actual == sue.get("{path}/scores").int_at("teams.0.score")
-    expect red.scores.size == 20 and red.scores.min() != red.scores.max()
-    expect 20 <= red.median <= 25 and red.firsts == 20
-    expect blue.team == "blue" and blue.scores == List.filled(20, 0) and blue.firsts == 0
-    expect replay_of(sue, path, `{"runs":5}`)[0].scores == red.scores[..5]
-    expect replay_of(sue, path, `{"dice":1}`)[0].scores != red.scores
-    _ = replay_of(sue, path, what_if([("blue", 1, [steps])]))
-
-    kill()
-    start([])
-    expect replay_of(sue, path, `{"runs":20,"dice":0,"changes":[]}`) == first
-    expect tables[..].map(table => stored_rows(table)) == saved
-  })
-}
-
-test "a replay's changes replace the real stalls, in whatever order they're listed" with scenarios {
-  with_server(() => {
-    sue = sign_up("sue")
-    path = start_district(sue, old_market, [steps], days_played: 13)
-    shared = replay_of(sue, path, what_if([("blue", 1, [steps])]))
-    expect shared.all(team => 7 <= team.median <= 15) and shared[1].actual == 0
-
-    idle = replay_of(sue, path, what_if([("red", 1, [])]))
-    expect idle.all(team => team.scores == List.filled(20, 0) and team.firsts == 20)
-
-    late = replay_of(sue, path, what_if([("red", 3, [steps]), ("red", 1, [])]))
-    expect late == replay_of(sue, path, what_if([("red", 1, []), ("red", 3, [steps])]))
-    expect late[0].median > 0
-
-    brief = replay_of(sue, path, what_if([("red", 2, [])]))[0]
-    expect 2 <= brief.median <= 7
-
-    // In this district red really stops after a day. It has other hidden dice, too.
-    other = start_district(sue, old_market, [steps], days_played: 1)
-    expect sue.put("{other}/teams/red/plan", plan_of([])).status() == 200
-    play_days(sue, other, 2, 13)
-    expect replay_of(sue, other, `{}`)[0].scores == brief.scores
-  })
-}
-
-test "a replay is for the supervisor of a finished game, and has to fit it" with scenarios {
-  with_server(() => {
-    sue = sign_up("sue")
-    path = start_district(sue, old_market, [steps], days_played: 12)
-    (ann, cy) = (recruit(sue, path, "ann", "red"), sign_up("cy"))
-    for early in [path, add_district(sue)] {
-      expect refusal(sue.post("{early}/replays", `{}`)) == "409 not_finished"
-    }
-
-    play_days(sue, path, 13, 13)
-    on_steps = what_if([("red", 1, [steps])])
-    for (body, field) in [
-      (`{"runs":0}`, "runs"),
-      (`{"runs":31}`, "runs"),
-      (`{"dice":-1}`, "dice"),
-      (`{"dice":1000001}`, "dice"),
-      (what_if([("red", 11, [])]), "changes[0].from_day"),
-      (what_if([("green", 1, [])]), "changes[0].team"),
-      (what_if([("red", 2, []), ("red", 2, [])]), "changes[1].from_day"),
-      (on_steps.replace("Campus Steps", "Nowhere"), "changes[0].stalls[0].corner"),
-      (on_steps.replace("11:30", "25:00"), "changes[0].stalls[0].closes"),
-    ] {
-      expect bad_field(sue.post("{path}/replays", body)) == field
-    }
-
-    expect refusal(sue.post("{path}/replays", on_steps.replace("11:30", "17:01")))
-      == "400 too_many_hours"
-
-    most = what_if(List.filled_by(20, i => (["red", "blue"][i % 2], i / 2 + 1, List<Stand>())))
-    one_more = most.replace(`"changes":[`, `"changes":[{"team":"red","from_day":1,"stalls":[]},`)
-    expect sue.post("{path}/replays", most).status() == 200
-    expect bad_field(sue.post("{path}/replays", one_more)) == "changes"
-
-    for body in [`{}`, what_if([("green", 1, [])])] {
-      statuses = [ann, cy, anonymous()].map(caller => caller.post("{path}/replays", body).status())
-      expect statuses == [403, 404, 401]
-    }
-  })
-}
-
-// Returns a game in which both teams have had stalls for three days, with Sam and Tom, who are
-// waiting in it.
-fn game_to_hand_over() -> (Game, TestClient, TestClient) {
-  game = start_game(old_market, [steps, Stand { ..steps, team: "blue" }], days_played: 3)
-  (sam, tom) = (applicant(game.path, "sam"), applicant(game.path, "tom"))
-  (game, sam, tom)
-}
-
-const first_places: List<Text> = ["ann:red", "bo:blue", "sam", "tom"]
-
-// All that a supervisor can read of a game after its third day.
-fn game_as_read(supervisor: TestClient, path: Str) -> List<Text> {
-  of_teams = ["red", "blue"].flat_map(team => {
-    ["plan", "days", "days/1", "days/2", "days/3", "debrief"].map(part => "/teams/{team}/{part}")
-  })
-
-  (of_teams + ["", "/town", "/corners", "/scores"]).map(part => {
-    reply = supervisor.get("{path}{part}")
-    expect reply.status() == 200
-    copy reply.body
-  })
-}
-
-test "a handover gives the successor the game as it stood, and outlasts a crash" with scenarios {
-  with_server(() => {
-    (Game { path, sue, .. }, sam, _) = game_to_hand_over()
-    (game, markets) = (game_as_read(sue, path), stored_rows("markets"))
-    wait(16h + 30m)  // A night that was set afresh now would be a day later.
-    expect hand_over(sue, path, "Sam").status() == 204
-
-    for _ in 0..2 {
-      expect supervises(sam, path) and not supervises(sue, path)
-      expect sam.get("/teams").int_at("teams.size") == 0
-      expect places(sam, path) == ["ann:red", "bo:blue", "tom"]
-      expect game_as_read(sam, path) == game and stored_rows("markets") == markets
-      power_loss()
-      start([])
-    }
-
-    wait(1h)
-    expect sam.get(path).int_at("days_played") == 4
-  })
-}
-
-test "after a handover, only the successor runs the district" with scenarios {
-  with_server(() => {
-    (Game { path, sue, .. }, sam, _) = game_to_hand_over()
-    expect hand_over(sue, path, "Sam").status() == 204
-    expect seat(sam, path, "tom", "blue").status() == 200
-    play_days(sam, path, 4, 4)
-    expect refusal(ask(sam, path)) == "409 is_supervisor"
-    for reply in [sue.get(path), sue.post("{path}/days/5", ""), hand_over(sue, path, "tom")] {
-      expect reply.status() == 404
-    }
-  })
-}
-
-test "only the supervisor hands a district over, and only to someone who has asked" with scenarios {
-  with_server(() => {
-    (Game { path, sue, ann, .. }, sam, _) = game_to_hand_over()
-    eve = sign_up("eve")
-    _ = applicant(add_district(sue), "cy")
-    no_account = hand_over(sue, path, "zed")
-    for name in ["eve", "sue", "cy", "", "z".repeat(60_000)] {
-      refused = hand_over(sue, path, name)
-      expect refused.status() == 404 and refused.body == no_account.body
-    }
-
-    expect no_account.status() == 404 and sue.put("{path}/supervisor", `{}`).status() == 400
-    for name in ["sam", "ann", "zed"] {
-      statuses = [ann, sam, eve, anonymous()].map(caller => hand_over(caller, path, name).status())
-      expect statuses == [403, 404, 404, 401]
-    }
-
-    expect supervises(sue, path) and places(sue, path) == first_places
-  })
-}
-
-test "a promoter can't take a district over until they've left their team" with scenarios {
-  with_server(() => {
-    (Game { path, sue, ann, .. }, _, _) = game_to_hand_over()
-    expect refusal(hand_over(sue, path, "ann")) == "409 successor_on_team"
-    expect ann.get("{path}/teams/blue/plan").status() == 403 and places(sue, path) == first_places
-
-    expect ann.delete("{path}/promoters/ann").status() == 204 and ask(ann, path).status() == 204
-    expect hand_over(sue, path, "ann").status() == 204
-    expect places(ann, path) == ["bo:blue", "sam", "tom"]
-  })
-}
-
-test "a district that's handed over counts toward its successor's 20" with scenarios {
-  with_server(() => {
-    (Game { path, sue, .. }, sam, _) = game_to_hand_over()
-    for _ in 0..19 { _ = add_district(sue) }
-    his = List.filled_by(20, _ => add_district(sam))
-    expect refusal(hand_over(sue, path, "sam")) == "409 successor_full"
-    expect places(sue, path) == first_places
-
-    expect sam.delete(his[0]).status() == 204 and hand_over(sue, path, "sam").status() == 204
-    expect [sue, sam].map(member => member.post("/districts", two_teams).status()) == [201, 409]
-  })
-}
-
-test "a class list stays through a handover, and applies to the former supervisor" with scenarios {
-  with_server(() => {
-    (Game { path, sue, .. }, sam, _) = game_to_hand_over()
-    _ = set_list(sue, path, ["sam", "tom"])
-    expect hand_over(sue, path, "sam").status() == 204
-    expect sam.get("{path}/class-list").body == `{"names":["sam","tom"]}`
-    expect try_list(sue, path) == [404, 404, 404] and refusal(ask(sue, path)) == "403 not_listed"
-
-    expect sam.delete("{path}/class-list").status() == 204 and ask(sue, path).status() == 204
-    expect hand_over(sam, path, "sue").status() == 204
-    expect supervises(sue, path) and not supervises(sam, path)
-  })
-}
-
-test "a successor's name matches as it does at login" with scenarios {
-  with_server(() => {
-    sue = sign_up("sue")
-    for (account, typed) in [("Zoë", "ZOE\u{308}"), ("ann@example.com", " Ann@Example.com ")] {
-      path = add_district(sue)
-      successor = applicant(path, account.percent_encode())
-      expect hand_over(sue, path, typed).status() == 204 and supervises(successor, path)
-    }
-  })
-}
-
-test "a district can be handed over before it has a town, and after its game" with scenarios {
-  with_server(() => {
-    sue = sign_up("sue")
-    (bare, over) = (add_district(sue), start_district(sue, old_market, [steps], days_played: 13))
-    sam = applicant(bare, "sam")
-    expect hand_over(sue, bare, "sam").status() == 204
-    expect sam.put("{bare}/town", commuters("Lee")).status() == 204
-    expect sam.post("{bare}/start", "").text_at("status") == "playing"
-
-    hers = replay_of(sue, over, `{}`)
-    expect ask(sam, over).status() == 204 and hand_over(sue, over, "sam").status() == 204
-    expect replay_of(sam, over, `{}`) == hers and sue.post("{over}/replays", `{}`).status() == 404
-  })
-}
-
-test "when two handovers are sent at once, only one is made" with scenarios {
-  with_server(() => {
-    (Game { path, sue, .. }, sam, tom) = game_to_hand_over()
-    (names, successors) = (["sam", "tom"], [sam, tom])
-    statuses =
-      simulate(only: [], () => tasks.map_index(2, i => hand_over(sue, path, names[i]).status()))
-    expect statuses.sorted() == [204, 404]
-
-    won = if statuses[0] == 204 { 0 } else { 1 }
-    expect [sue, sam, tom].map(member => supervises(member, path)) == [false, won == 0, won == 1]
-    expect places(successors[won], path) == first_places.filter(place => place != names[won])
-  })
-}
-
-test "two districts that are handed over at once can't both be a successor's 20th" with scenarios {
-  with_server(() => {
-    (sam, givers) = (sign_up("sam"), [sign_up("sue"), sign_up("tom")])
-    paths = givers.map(giver => add_district(giver))
-    for path in paths { _ = ask(sam, path) }
-    for _ in 0..19 { _ = add_district(sam) }
-    replies =
-      simulate(only: [], () => tasks.map_index(2, i => hand_over(givers[i], paths[i], "sam")))
-    refused = replies.filter(reply => reply.status() != 204)
-    expect refused.map(refusal) == ["409 successor_full"]
-    expect sam.get("/districts").int_at("districts.size") == 20
-  })
-}
-
-test "a handover that's repeated with its idempotency key is made once" with scenarios {
-  with_server(() => {
-    sue = sign_up("sue")
-    path = add_district(sue)
-    (sam, keyed) = (applicant(path, "sam"), with_repeat_key(sue, "on-leave"))
-    for _ in 0..2 { expect hand_over(keyed, path, "sam").status() == 204 }
-
-    _ = (ask(sue, path), hand_over(sam, path, "sue"), ask(sam, path))
-    expect hand_over(keyed, path, "sam").status() == 204
-    expect supervises(sue, path) and places(sue, path) == ["sam"]
-  })
+  Game, Stage, add_district, applicant, ask, commuters, hand_over, log_in, plan_of, play_days,
+  recruit, seat, set_list, sign_up, start_game, station, station_plan, two_teams, what_if,
+  with_server,
 }
 
 fn set_up_customer(name: Str) -> Customer {
