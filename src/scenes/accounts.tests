@@ -2,8 +2,18 @@
 import tasks
 import server/scenarios { becomes_true, day, kill, start, stored_rows, wait }
 import ./helpers {
-  Game, add_district, applicant, ask, ask_in_many, hand_over, old_market, places, play_days,
+  Game, add_district, applicant, ask, ask_in_many, hand_over, log_in, old_market, places, play_days,
   recruit, refusal, sign_up, start_game, steps, supervises, two_teams, with_server,
+}
+
+test "logging out ends just that session, even after a restart" with scenarios {
+  with_server(() => {
+    Game { path, sue, .. } = start_game(old_market)
+    second = log_in("sue")
+    expect sue.post("/logout", "").status() == 204
+    start([])
+    expect sue.get(path).status() == 401 and second.get(path).status() == 200
+  })
 }
 
 test "an old session needs the password to delete the account" with scenarios {

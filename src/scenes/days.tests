@@ -1,7 +1,10 @@
 // Playing a day, by request or by night, and the reports and scores that come of it.
 import tasks
 import server/scenarios { becomes_true, day, kill, move_clock, power_loss, start, wait }
-import ./helpers { Game, add_district, play_days, refusal, start_game, station_plan, with_server }
+import ./helpers {
+  Game, add_district, old_market, play_days, refusal, start_game, station_plan, with_repeat_key,
+  with_server,
+}
 
 test "a plan stands until the selling days end, and the game ends three days later" with scenarios {
   with_server(() => {
@@ -65,6 +68,21 @@ test "when two requests play the same day, only one does" with scenarios {
     statuses =
       simulate(only: [], () => tasks.map_index(2, _ => sue.post("{path}/days/1", "").status()))
     expect statuses.sorted() == [200, 409] and sue.get(path).int_at("days_played") == 1
+  })
+}
+
+test "a day that's repeated with its idempotency key gets its first reply" with scenarios {
+  with_server(() => {
+    Game { path, sue, .. } = start_game(old_market)
+    keyed = with_repeat_key(sue, "a")
+    first = keyed.post("{path}/days/1", "")
+    play_days(sue, path, 2, 2)
+    again = keyed.post("{path}/days/1", "")
+    expect again.status() == 200 and again.body == first.body and again.int_at("days_played") == 1
+
+    expect refusal(sue.post("{path}/days/1", "")) == "409 wrong_day"
+    expect refusal(keyed.post("{path}/days/3", "")) == "409 key_reused"
+    expect sue.get(path).int_at("days_played") == 2
   })
 }
 

@@ -45,6 +45,10 @@ test "a member supervises at most 20 districts, even if they set up more at once
       sue = sign_up("sue{i}")
       made = tasks.map_index(21, _ => sue.post("/districts", two_teams))
       expect made.map(reply => reply.status()).sorted() == List.filled(20, 201) + [409]
+
+      refused = sue.post("/districts", two_teams)
+      expect refusal(refused) == "409 conflict"
+      expect refused.text_at("message") == "You already supervise 20 districts. Delete one first."
     }
   })
 }

@@ -37,6 +37,15 @@ pub fn with_repeat_key(client: TestClient, key: Str) -> TestClient {
   client.with_header("Idempotency-Key", key)
 }
 
+// Adds these header lines to a request. A client can't send two of one name by itself.
+pub fn send_with_lines(request: scenarios.Call, lines: [Text]) -> Reply {
+  var text = "{request.method} {request.path} HTTP/1.1\r\nHost: {request.host}\r\n"
+  for (name, value) in request.headers { text += "{name}: {value}\r\n" }
+  for line in lines { text += "{line}\r\n" }
+  text += "Content-Type: application/json\r\nContent-Length: {request.body.size}\r\n\r\n"
+  scenarios.write(request.client, text + request.body, 5s)[0]
+}
+
 pub const two_teams = `{"name":"Old Market","teams":["red","blue"],"selling_days":2}`
 
 // Returns the new district's path.

@@ -3,8 +3,8 @@ import tasks
 import server/scenarios { Reply, TestClient, anonymous, start }
 import ../fixtures
 import ./helpers {
-  Game, add_district, old_market, plan_a, plan_of, play_days, recruit, refusal, sign_up, stand_a,
-  start_game, station_plan, with_repeat_key, with_server,
+  Game, add_district, old_market, plan_a, plan_of, play_days, recruit, refusal, send_with_lines,
+  sign_up, stand_a, start_game, station_plan, with_repeat_key, with_server,
 }
 
 const stand_b = fixtures.stand("red", "Campus Steps", 540, 690, 12, :big_data)
@@ -89,6 +89,20 @@ test "If-Match is a save's only condition, and an empty one names no plan" with 
     etag = other.put(red, plan_a).header("etag")
     expect refusal(save_if(ann, "", red, plan_b)) == "412 plan_changed"
     expect save_if(other, etag, red, plan_b).status() == 200 and other.get(red).body == plan_b
+  })
+}
+
+test "the empty plan's ETag is always the same, and If-Match may take two lines" with scenarios {
+  with_server(() => {
+    Game { path, sue, .. } = start_game(old_market)
+    red = "{path}/teams/red/plan"
+    empty = `"a5eab4f75582f05df7fcd727bc9199b29a292c1792d46a2e03c18dee450807c0"`
+    expect sue.get(red).header("etag") == empty
+
+    save = sue.new_request("PUT", red, plan_a)
+    lines: List<Text> = [`If-Match: "made-up"`, "If-Match: {empty}"]
+    expect send_with_lines(save, lines).status() == 200
+    expect refusal(send_with_lines(save, lines)) == "412 plan_changed"
   })
 }
 

@@ -2,8 +2,9 @@
 import tasks
 import server/scenarios { stored_rows }
 import ./helpers {
-  Game, add_district, applicant, ask, ask_in_many, disk_files, old_market, places, plan_a, recruit,
-  seat, sign_up, start_game, with_repeat_key, with_server,
+  Game, add_district, applicant, ask, ask_in_many, disk_files, old_market, places, plan_a, plan_of,
+  play_days, recruit, refusal, seat, sign_up, start_district, start_game, with_repeat_key,
+  with_server,
 }
 
 test "the supervisor seats and removes promoters, who may only ask and leave" with scenarios {
@@ -51,6 +52,27 @@ test "a promoter is on one team at a time, even if two moves come at once" with 
   })
 }
 
+test "a promoter who is moved leaves the plan and the reports with their old team" with scenarios {
+  with_server(() => {
+    Game { path, sue, ann, .. } = start_game(old_market)
+    (red, blue) = ("{path}/teams/red", "{path}/teams/blue")
+    expect ann.put("{red}/plan", plan_a).status() == 200
+    play_days(sue, path, 1, 1)
+    first_day = ann.get("{red}/days/1")
+
+    expect seat(sue, path, "ann", "blue").status() == 200
+    for part in ["plan", "days/1"] { expect refusal(ann.get("{red}/{part}")) == "403 other_team" }
+    expect ann.get("{blue}/plan").body == plan_of([])
+    expect ann.get("{blue}/days/1").int_at("stalls.size") == 0
+
+    play_days(sue, path, 2, 2)
+    second_day = sue.get("{red}/days/2")
+    expect second_day.int_at("stalls.size") == 1
+    expect second_day.json_at("stalls.0.stall") == sue.get("{red}/plan").json_at("stalls.0")
+    expect sue.get("{red}/plan").body == plan_a and sue.get("{red}/days/1").body == first_day.body
+  })
+}
+
 test "a promoter can be seated, be removed and leave, whatever their name" with scenarios {
   with_server(() => {
     sue = sign_up("sue")
@@ -65,6 +87,17 @@ test "a promoter can be seated, be removed and leave, whatever their name" with 
       expect promoter.delete("{path}/promoters/{name}").status() == 204
       expect sue.get("{path}/promoters").int_at("promoters.size") == 0
     }
+  })
+}
+
+test "a district has at most 200 promoters, counting those who are waiting" with scenarios {
+  set_time_limit(120s)
+  with_server(() => {
+    path = start_district(sign_up("sue"), old_market)
+    for i in 0..200 { _ = applicant(path, "promoter{i}") }
+    refused = ask(sign_up("zed"), path)
+    expect refusal(refused) == "409 conflict"
+    expect refused.text_at("message") == "This district already has 200 promoters."
   })
 }
 

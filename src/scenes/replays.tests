@@ -3,7 +3,18 @@ import server/scenarios { anonymous, kill, start, stored_rows }
 import ../street { Stand }
 import ./helpers {
   add_district, bad_field, old_market, plan_of, play_days, recruit, refusal, replay_of, sign_up,
-  start_district, steps, what_if, with_server,
+  stand_a, start_district, steps, what_if, with_server,
+}
+
+test "the same game, dice and changes always give these scores" with scenarios {
+  with_server(() => {
+    sue = sign_up("sue")
+    path = start_district(sue, old_market, [stand_a], days_played: 13)
+    expect replay_of(sue, path, `{"runs":5}`)[0].scores == [20, 22, 16, 23, 22]
+    expect replay_of(sue, path, `{"runs":5,"dice":7}`)[0].scores == [21, 21, 20, 22, 22]
+    brief = `{"runs":5,"changes":[{"team":"red","from_day":4,"stalls":[]}]}`
+    expect replay_of(sue, path, brief)[0].scores == [11, 10, 7, 8, 8]
+  })
 }
 
 test "a replay has luck of its own, is the same each time, and saves nothing" with scenarios {

@@ -5,9 +5,9 @@ import server/scenarios {
 }
 import ../main
 import ./helpers {
-  Game, add_district, applicant, commuters, disk_files, hand_over, old_market, play_days, recruit,
-  refusal, sign_up, start_game, steps, supervises, try_list, two_teams, with_repeat_key,
-  with_server,
+  Game, add_district, applicant, bad_field, commuters, disk_files, hand_over, old_market, play_days,
+  recruit, refusal, send_with_lines, sign_up, start_game, steps, supervises, try_list, two_teams,
+  with_repeat_key, with_server,
 }
 
 const right_key = "corners-and-word-2027"
@@ -60,8 +60,21 @@ test "a handover needs no key, and doesn't let its successor set up a district" 
 
 test "a server without a key ignores the header" with scenarios {
   with_server(() => {
-    sue = with_key(with_key(sign_up("sue"), "one"), "another")
-    expect sue.post("/districts", two_teams).status() == 201
+    sue = sign_up("sue")
+    expect with_key(sue, "one").post("/districts", two_teams).status() == 201
+    twice: List<Text> = ["Supervisor-Key: one", "Supervisor-Key: another"]
+    expect send_with_lines(sue.new_request("POST", "/districts", two_teams), twice).status() == 201
+  })
+}
+
+test "two keys get 400 even if both are right, and so does a bad setup without one" with scenarios {
+  scenarios.run(main.main, settings: ["SUPERVISOR_KEY={right_key}"], () => {
+    sue = sign_up("sue")
+    (set_up, line) =
+      (sue.new_request("POST", "/districts", two_teams), "Supervisor-Key: {right_key}")
+    expect bad_field(send_with_lines(set_up, [line, line])) == "supervisor-key"
+    expect sue.get("/districts").int_at("districts.size") == 0
+    expect sue.post("/districts", `{"name":"Old Market","teams":[]}`).status() == 400
   })
 }
 

@@ -3,8 +3,8 @@ import server/scenarios { start }
 import ../fixtures
 import ../main
 import ./helpers {
-  add_district, bad_field, commuters, log_in, plan_of, play_days, recruit, refusal, replay_of,
-  sign_up, with_server,
+  add_district, bad_field, commuters, log_in, old_market, plan_of, play_days, recruit, refusal,
+  replay_of, sign_up, with_server,
 }
 
 test "promoters can count passersby, but only the supervisor sees or sets the town" with scenarios {
@@ -23,6 +23,40 @@ test "promoters can count passersby, but only the supervisor sees or sets the to
     expect ann.get("{path}/corners").json_at("corners.0.hours.0") == `{"hour":8,"passersby":6}`
     expect ann.get("{path}/town").status() == 403
     expect ann.put("{path}/town", layout).status() == 403
+  })
+}
+
+const lone_walker = `
+  {"corners": ["Pier", "Park", "Alley"], "residents": [
+    {"name": "Ada", "need": "data", "curiosity": 100,
+      "route": [{"corner": "Pier", "at": "09:00"}, {"corner": "Park", "at": "09:05"}]}
+  ]}
+  `
+
+test "a second town replaces the first, and is the one that's played" with scenarios {
+  with_server(() => {
+    sue = sign_up("sue")
+    path = add_district(sue, old_market.setup)
+    expect sue.put("{path}/town", old_market.town).status() == 204
+    expect sue.put("{path}/town", lone_walker).status() == 204
+    shown = sue.get("{path}/town")
+    expect shown.int_at("residents.0.patience") == 5 and shown.json_at("friendships") == "[]"
+
+    counts = sue.get("{path}/corners")
+    expect counts.int_at("corners.size") == 3
+    expect counts.json_at("corners.0") == `{"corner":"Pier","hours":[{"hour":9,"passersby":1}]}`
+    expect counts.json_at("corners.1") == `{"corner":"Park","hours":[{"hour":9,"passersby":1}]}`
+    expect counts.json_at("corners.2") == `{"corner":"Alley","hours":[]}`
+
+    expect sue.post("{path}/start", "").status() == 200
+    stands = ["Park", "Pier"].map(corner => fixtures.stand("red", corner, 540, 600, 10, :big_data))
+    expect sue.put("{path}/teams/red/plan", plan_of(stands)).status() == 200
+    play_days(sue, path, 1, 1)
+
+    // Ada is still talking on the pier as she passes the park.
+    report = sue.get("{path}/teams/red/days/1")
+    expect ["passed", "missed", "talks"].map(it => report.int_at("stalls.0.{it}")) == [1, 0, 0]
+    expect ["passed", "missed", "talks"].map(it => report.int_at("stalls.1.{it}")) == [1, 0, 1]
   })
 }
 
