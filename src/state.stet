@@ -50,8 +50,6 @@ pub State is store.Tables
 
 pub const database = saved_state.Database<State>.new()
 
-const max_districts = 20  // for each supervisor
-
 // Adds a district that's supervised by whoever makes this change, and returns its id.
 pub fn State.add_district(edit self, edit tx: Tx, _by: Founder, setup: Setup) -> Text {
   id = tx.new_id()

@@ -1,5 +1,5 @@
-// These tests break each rule in `State.rules` on purpose. The routes never do, so nothing else
-// would notice if a rule were weakened or removed.
+// These tests break each rule in `State.rules` on purpose. Requests can break only the limits on
+// districts and promoters, so nothing else would notice if another rule were weakened or removed.
 import ./district { Status }
 import ./fixtures { stand, town_of, walker }
 import ./plan { Stalls }
