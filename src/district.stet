@@ -82,3 +82,5 @@ pub fn District.check_finished(self) {
 // A promoter's place in a district. They ask for it, and have no team until the supervisor gives
 // them one. `promoter` is their account's name.
 pub data Seat is Json { promoter: Text, team: TeamName? = none }
+
+pub fn Seat.is_waiting(self) -> Bool { @team is none }

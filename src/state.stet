@@ -143,7 +143,7 @@ pub fn State.hand_over(edit self, by: Supervisor, successor: Str) {
       and old @districts.count_by(it => it.supervisor, successor) < 20)
   claim if succeeds { @is_supervisor(successor, by.district) } else { identical(self, old self) }
 
-  if error.found(@seats.get((by.district, successor))).team is not none {
+  if not error.found(@seats.get((by.district, successor))).is_waiting() {
     fail error.conflict("they have to leave their team, and ask again", code: "successor_on_team")
   }
 
@@ -182,7 +182,7 @@ fn State.remove_unlisted(edit self, id: Str, listed: [Text]) {
     }
 
     if @seats.get(key) is some(seat)
-        and seat.team is none
+        and seat.is_waiting()
         and not listed.has(login_key(seat.promoter)) {
       @seats.remove(key)
     }

@@ -48,6 +48,8 @@ pub State is saved_state.Stored {
   }
 }
 
+// This is for rules and claims. They don't call `Seat.is_waiting`, which the code that they check
+// relies on, and that code mustn't call this.
 fn State.is_waiting(self, member: Str, id: Str) -> Bool {
   @seats.get((id, member)) is some(seat) and seat.team is none
 }
