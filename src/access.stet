@@ -3,6 +3,7 @@
 import error
 import settings
 import server/http
+import server/members { Members }
 import ./state { database, State }
 import ./supervisor_key { SupervisorKey }
 
@@ -68,21 +69,30 @@ pub fn team(state: State, member: Str, district: Str, name: Str) -> Team {
   Team { district, name }
 }
 
-// The caller may take this promoter off their team.
-pub check Dismissal { pub readonly district: Text, pub readonly promoter: Text }
+// The caller may take this promoter out of the district, whether or not they have a team.
+pub check Removal { pub readonly district: Text, pub readonly promoter: Text }
 
-// A promoter may leave, but only the supervisor removes someone else. `promoter` is none if no
-// account has the name that was given, and the refusal mustn't give that away.
-pub fn dismissal(state: State, member: Str, district: Str, promoter: Text?) -> Dismissal {
-  claim succeeds
-    == (promoter == member or (promoter is not none and state.is_supervisor(member, district)))
+// Anyone may give up their own place.
+pub fn leaving(member: Str, district: Str) -> Removal {
+  claim result.district == district and result.promoter == member
+
+  Removal { district, promoter: member }
+}
+
+// Only the supervisor removes someone else. `promoter` is none if no account has the name that was
+// given, and the refusal mustn't give that away.
+pub fn dismissal(state: State, member: Str, district: Str, promoter: Text?) -> Removal {
+  claim succeeds == (promoter is not none and state.is_supervisor(member, district))
   claim if succeeds { result.district == district and result.promoter == promoter }
 
-  if promoter != member { _ = supervisor(state, member, district) }
-  Dismissal { district, promoter: error.found(promoter) }
+  _ = supervisor(state, member, district)
+  Removal { district, promoter: error.found(promoter) }
 }
+
+// `by_name` would miss anyone whose name is an email address, since this server confirms none.
+pub fn member_named(accounts: Members, name: Str) -> Text? { accounts.any_by_name(name)?.id }
 
 // An account keeps its name, so this can be asked before a change begins.
 pub fn is_own_name(caller: http.SignedIn<Text>, name: Str) -> Bool {
-  database.members().any_by_name(name)?.id == caller.id
+  member_named(database.members(), name) == caller.id
 }

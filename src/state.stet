@@ -8,7 +8,7 @@ import server/jobs
 import server/members
 import server/saved_state { Tx }
 import server/store
-import ./access { Dismissal, Founder, Player, Supervisor, Team }
+import ./access { Founder, Player, Removal, Supervisor, Team }
 import ./class_list { ClassList, login_key }
 import ./customers { Contract, Placing }
 import ./district { District, Seat, Setup, TeamName }
@@ -130,7 +130,7 @@ pub fn State.seat(edit self, by: Supervisor, member: Str, team: TeamName) -> Sea
   seat
 }
 
-pub fn State.unseat(edit self, by: Dismissal) {
+pub fn State.unseat(edit self, by: Removal) {
   if not @seats.has((by.district, by.promoter)) { fail error.not_found() }
   @seats.remove((by.district, by.promoter))
 }

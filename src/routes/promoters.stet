@@ -3,9 +3,8 @@ import error
 import json { Json }
 import server/http { Request, Response, SignedIn }
 import server/rules
-import server/saved_state { Tx }
 import server/verbs { Verbs }
-import ../access
+import ../access { member_named }
 import ../district { TeamName }
 import ../privacy
 import ../state { database }
@@ -30,30 +29,37 @@ fn list(caller: SignedIn<Text>, request: Request, id: Str) -> Response {
 }
 
 // Anyone with a district's id can ask and leave without end, so neither keeps an idempotency key.
+fn without_idempotency_key(caller: SignedIn<Text>) -> rules.Actor<Text> {
+  rules.caller(caller).ignore_idempotency_key()
+}
+
 fn ask_to_join(caller: SignedIn<Text>, request: Request, id: Str) -> Response {
-  database.write(request, rules.caller(caller).ignore_idempotency_key(), (state, tx) => {
+  database.write(request, without_idempotency_key(caller), (state, tx) => {
     state.ask_to_join(tx, id)
     http.empty(204)
   })
 }
 
-// `by_name` would miss anyone whose name is an email address, since this server confirms none.
-fn member_named(tx: Tx, name: Str) -> Text? { tx.members.any_by_name(name)?.id }
+fn leave(caller: SignedIn<Text>, request: Request, id: Str) -> Response {
+  database.write(request, without_idempotency_key(caller), (state, tx) => {
+    state.unseat(access.leaving(tx.user_id, id))
+    http.empty(204)
+  })
+}
 
 data NewSeat is Json { team: TeamName }
 
 fn seat(caller: SignedIn<Text>, request: Request, id: Str, name: Str, new: NewSeat) -> Response {
   database.write(request, caller, (state, tx) => {
     by = access.supervisor(state, tx.user_id, id)
-    http.json_of(200, state.seat(by, error.found(member_named(tx, name)), new.team))
+    http.json_of(200, state.seat(by, error.found(member_named(tx.members, name)), new.team))
   })
 }
 
 fn unseat(caller: SignedIn<Text>, request: Request, id: Str, name: Str) -> Response {
-  actor = rules.caller(caller)
-  by = if access.is_own_name(caller, name) { actor.ignore_idempotency_key() } else { actor }
-  database.write(request, by, (state, tx) => {
-    state.unseat(access.dismissal(state, tx.user_id, id, member_named(tx, name)))
+  if access.is_own_name(caller, name) { return leave(caller, request, id) }
+  database.write(request, caller, (state, tx) => {
+    state.unseat(access.dismissal(state, tx.user_id, id, member_named(tx.members, name)))
     http.empty(204)
   })
 }
@@ -63,7 +69,7 @@ data Successor is Json { name: Text }
 fn hand_over(caller: SignedIn<Text>, request: Request, id: Str, successor: Successor) -> Response {
   database.write(request, caller, (state, tx) => {
     by = access.supervisor(state, tx.user_id, id)
-    state.hand_over(by, error.found(member_named(tx, successor.name)))
+    state.hand_over(by, error.found(member_named(tx.members, successor.name)))
     http.empty(204)
   })
 }

@@ -23,6 +23,7 @@ test "the supervisor seats and removes promoters, who may only ask and leave" wi
     expect ann.delete("{path}/promoters/bo").status() == 403
     expect ann.delete("{path}/promoters/nobody").status() == 403
     expect ann.delete(path).status() == 403
+    for name in ["sue", "nobody"] { expect sue.delete("{path}/promoters/{name}").status() == 404 }
 
     expect ann.delete("{path}/promoters/ann").status() == 204
     expect sue.delete("{path}/promoters/bo").status() == 204
