@@ -3,6 +3,7 @@
 part state_days, state_rules, state_secrets
 
 import error
+import system
 import server/http
 import server/jobs
 import server/members
@@ -240,7 +241,11 @@ pub fn State.set_plan(edit self, by: Team, plan: Plan, if_match: List<u8>?) {
   @plans.put((by.district, by.name), plan)
 }
 
-// Deletes the account of whoever makes this change, and their places in districts.
+// A large change fails when memory is short, so only this many places go with an account itself.
+const max_places_with_account = 100
+
+// Deletes the account of whoever makes this change, and their first places in districts. Any more
+// are left to `clean_up_after_account`.
 pub fn State.delete_account(edit self, edit tx: Tx) {
   claim identical(self, State { ..old self, seats: @seats })
   claim if succeeds {
@@ -251,20 +256,22 @@ pub fn State.delete_account(edit self, edit tx: Tx) {
     fail error.conflict("first hand over or delete your districts", code: "still_supervising")
   }
 
-  // A large change fails when memory is short, so any more places are left to `remove_member`.
-  for key in @seats.all_with_key(it => it.member, tx.user_id).limit(100).keys() {
-    @seats.remove(key)
-  }
-
+  @remove_places(tx.user_id, max_places_with_account)
   members.remove_account(edit tx, copy tx.user_id, members.as_self(), database)
 }
 
-// Deletes what's left of a removed member's rows. The library calls it as that member. They have
-// districts only if an earlier release removed them, and stopped before it had got this far.
-pub fn State.remove_member(edit self, edit tx: Tx, _member_id: Str) {
-  for id in @districts.all_with_key(it => it.supervisor, tx.user_id).keys() {
-    @remove_district(access.supervisor(self, tx.user_id, id))
-  }
+// Removes what's left of a deleted account's rows. The library calls it in the background.
+pub fn State.clean_up_after_account(edit self, edit tx: Tx, member: Str) {
+  // The rules go by `tx.user_id`, and their proof can't see what the library sets that to.
+  if member != tx.user_id { panic("`on_removed` acts as the member who was removed") }
+  @remove_places(member, system.no_limit)
 
-  for key in @seats.all_with_key(it => it.member, tx.user_id).keys() { @seats.remove(key) }
+  // They have districts only if an earlier release deleted them, and stopped before its clean-up.
+  for id in @districts.all_with_key(it => it.supervisor, member).keys() {
+    @remove_district(access.supervisor(self, member, id))
+  }
+}
+
+fn State.remove_places(edit self, member: Str, limit: Size) {
+  for key in @seats.all_with_key(it => it.member, member).limit(limit).keys() { @seats.remove(key) }
 }

@@ -362,13 +362,13 @@ test "deleting a district leaves none of its rows" {
 test "a removed promoter's seats are deleted, and nobody else's are" {
   var state = in_setup(), tx = saved_state.fake_tx("ann", Moment.epoch())
   add_seat(edit state, "bo", "red")
-  state.remove_member(edit tx, "ann")
+  state.clean_up_after_account(edit tx, "ann")
   expect state.seats.all().keys() == [("d", "bo")] and state.districts.has("d")
 }
 
 test "a supervisor whom an earlier release removed loses their districts, and nobody else does" {
   var state = in_setup(), tx = saved_state.fake_tx("sue", Moment.epoch())
   state.districts.insert("e", new_district("bo"))
-  state.remove_member(edit tx, "sue")
+  state.clean_up_after_account(edit tx, "sue")
   expect state.districts.all().keys() == ["e"] and state.seats.size() == 0
 }

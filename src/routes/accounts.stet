@@ -1,4 +1,4 @@
-// Signing up, logging in and leaving.
+// Signing up, logging in and out, and deleting an account.
 import server/account
 import server/http { Anyone, NoLimit, Request, Response, SignedIn }
 import server/members
@@ -12,10 +12,10 @@ pub fn add_routes(edit router: http.Router<Text>) {
   router.with(members.slow, group => {
     group.write("POST /join", join)
     group.write("POST /login", log_in)
-    group.write("DELETE /me", leave)
+    group.write("DELETE /me", delete_account)
   })
 
-  members.on_removed(edit router, database, State.remove_member)
+  members.on_removed(edit router, database, State.clean_up_after_account)
 }
 
 // server/members limits these two itself.
@@ -32,7 +32,7 @@ fn log_out(caller: SignedIn<Text>, request: Request) -> Response {
 }
 
 // Ten minutes after logging in, a member has to send their password to do this.
-fn leave(caller: SignedIn<Text>, request: Request) -> Response {
+fn delete_account(caller: SignedIn<Text>, request: Request) -> Response {
   password = account.password_if_sent(request)
   members.confirm_caller(request, caller, password, database, grace: 600s)
   database.write(request, caller, (state, tx) => {
