@@ -1,7 +1,7 @@
 // A class list names those who may ask to join a district.
-import error
 import json { Json }
 import unicode
+import ./invalid
 
 pub type ListedName = Text where not it.is_blank() and it.size <= 64, "must have 1 to 64 bytes"
 pub type ListedNames = List<ListedName> where it.size <= 200, "must have up to 200 names"
@@ -13,9 +13,7 @@ pub data ClassList is Json { names: ListedNames }
 pub fn ClassList.check(self) {
   var seen = Set<Text>()
   for i, name in @names {
-    if not seen.add(login_key(name)) {
-      fail error.with_field(error.bad_request("is listed twice"), "names[{i}]")
-    }
+    if not seen.add(login_key(name)) { fail invalid.field("names[{i}]", "is listed twice") }
   }
 }
 

@@ -3,6 +3,7 @@ import error
 import json { Json }
 import time
 import ./customers { nights_to_stay }
+import ./invalid
 
 // The name of a district, a corner or a resident.
 pub type Name = Text where not it.is_blank() and it.size <= 60, "must have 1 to 60 bytes"
@@ -28,6 +29,13 @@ pub data Setup is Json {
   selling_days: SellingDays = 10,
   stall_hours: StallHours = 8,  // How long one team's stalls may be open each day, added together.
   night_hour: time.Hour = 2,    // When each day is played, in UTC.
+}
+
+// Fails with a 400 for the field "team", unless the district has this one.
+pub fn Setup.check_team(self, team: Str) {
+  if not @teams.any(each => each == team) {
+    fail invalid.field("team", "isn't one of this district's teams")
+  }
 }
 
 // Whether the stalls go out on the next day.

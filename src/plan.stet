@@ -5,6 +5,7 @@ import json { Json }
 import sha256
 import ./clock_time { ClockTime }
 import ./district { Name, StallHours }
+import ./invalid
 import ./town { Need, Town }
 
 // The gift draws a crowd, but it isn't what anybody needs.
@@ -46,7 +47,7 @@ pub fn Plan.check(self, town: Town, hours: StallHours) {
       and @stalls.sum(stall => stall.closes.minutes - stall.opens.minutes) <= hours * 60)
 
   if @stalls.find_where(stall => not town.corners.has(stall.corner)) is some(i) {
-    fail error.with_field(error.bad_request("isn't one of the corners"), "stalls[{i}].corner")
+    fail invalid.field("stalls[{i}].corner", "isn't one of the corners")
   }
 
   minutes = @stalls.sum(stall => stall.closes.minutes - stall.opens.minutes)

@@ -2,6 +2,7 @@
 import error
 import json { Json }
 import ./district { Setup }
+import ./invalid
 import ./market { Market }
 import ./plan { Plan, Stall, Stalls }
 import ./street { Stand }
@@ -48,16 +49,13 @@ pub fn Replay.check(self, game: RealGame) {
 }
 
 fn Change.check(self, game: RealGame, earlier: [Change]) {
-  if not game.setup.teams.any(team => team == @team) {
-    fail error.with_field(error.bad_request("isn't one of this district's teams"), "team")
-  }
-
+  game.setup.check_team(@team)
   if not (1 <= @from_day <= game.setup.selling_days) {
-    fail error.with_field(error.bad_request("isn't a selling day"), "from_day")
+    fail invalid.field("from_day", "isn't a selling day")
   }
 
   if earlier.any(other => other.team == @team and other.from_day == @from_day) {
-    fail error.with_field(error.bad_request("is listed twice for this team"), "from_day")
+    fail invalid.field("from_day", "is listed twice for this team")
   }
 
   Plan { stalls: @stalls }.check(game.town, game.setup.stall_hours)

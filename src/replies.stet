@@ -1,5 +1,4 @@
 // The reply to each GET, as a function of the stored data and the caller.
-import error
 import json { Json }
 import server/http { SignedIn }
 import ./access
@@ -7,6 +6,7 @@ import ./class_list { ClassList }
 import ./customers { Placing, Tally }
 import ./debrief { Debrief, Grouping }
 import ./district { District, Seat, Setup, Status }
+import ./invalid
 import ./plan { Plan }
 import ./report { Report }
 import ./state { Membership, State }
@@ -109,9 +109,7 @@ pub fn debrief(
   reports = state.reports(access.team(state, member, id, team))
   asked = query.read()
   through = asked.through else reports.size
-  if through > reports.size {
-    fail error.with_field(error.bad_request("must be 0 to {reports.size}"), "through")
-  }
+  if through > reports.size { fail invalid.field("through", "must be 0 to {reports.size}") }
 
   Debrief(reports[..through], asked.by)
 }

@@ -121,10 +121,7 @@ pub fn State.ask_to_join(edit self, tx: Tx, id: Str) {
 
 // Puts a promoter on a team, which takes them off any other in this district.
 pub fn State.seat(edit self, by: Supervisor, member: Str, team: TeamName) -> Seat {
-  if not @district_of(by.district).setup.teams.has(team) {
-    fail error.with_field(error.bad_request("isn't one of this district's teams"), "team")
-  }
-
+  @district_of(by.district).setup.check_team(team)
   var seat = error.found(@seats.get((by.district, member)))
   seat.team = team
   @seats.put((by.district, member), seat)

@@ -1,9 +1,9 @@
 // A district's corners, and its made-up residents with their walks and friendships.
-import error
 import json { Json }
 import server/store
 import ./clock_time { ClockTime }
 import ./district { Name }
+import ./invalid
 
 // What a resident wants from a mobile network.
 pub type Need = calls | data | family
@@ -48,33 +48,33 @@ pub Town is store.Row
 pub fn Town.new(layout: Layout) -> Town {
   var corners = Set<Text>()
   for i, corner in layout.corners {
-    if not corners.add(corner) { fail invalid("corners[{i}]", "is listed twice") }
+    if not corners.add(corner) { fail invalid.field("corners[{i}]", "is listed twice") }
   }
 
   var names = Set<Text>()
   for i, resident in layout.residents {
-    if not names.add(resident.name) { fail invalid("residents[{i}].name", "is listed twice") }
+    if not names.add(resident.name) { fail invalid.field("residents[{i}].name", "is listed twice") }
     if resident.route.find_where(stop => not corners.has(stop.corner)) is some(j) {
-      fail invalid("residents[{i}].route[{j}].corner", "isn't one of the corners")
+      fail invalid.field("residents[{i}].route[{j}].corner", "isn't one of the corners")
     }
 
     // No stall is open at 24:00. `Route` can't refuse it, since older saved towns have such stops.
     if resident.route.find_where(stop => stop.at.hour() == 24) is some(j) {
-      fail invalid("residents[{i}].route[{j}].at", "must be before 24:00")
+      fail invalid.field("residents[{i}].route[{j}].at", "must be before 24:00")
     }
   }
 
   var friendships = Set<(Size, Size)>()
   for i, (one, other) in layout.friendships {
     (some(a), some(b)) = (names.position(one), names.position(other))
-      else fail invalid("friendships[{i}]", "must name two of the residents")
+      else fail invalid.field("friendships[{i}]", "must name two of the residents")
 
     if a == b {
-      fail invalid("friendships[{i}]", "must name two different residents")
+      fail invalid.field("friendships[{i}]", "must name two different residents")
     }
 
     if friendships.has((b, a)) or not friendships.add((a, b)) {
-      fail invalid("friendships[{i}]", "is listed twice")
+      fail invalid.field("friendships[{i}]", "is listed twice")
     }
   }
 
@@ -83,10 +83,6 @@ pub fn Town.new(layout: Layout) -> Town {
     residents: layout.residents,
     friendships: friendships.into_list(),
   }
-}
-
-fn invalid(field: Str, take reason: error.Sentence) -> error.Error {
-  error.with_field(error.bad_request(reason), field)
 }
 
 pub fn Town.layout(self) -> Layout {

@@ -1,3 +1,5 @@
+import error
+
 const two_friends = `
   {
     "corners": ["Station", "Park"],
