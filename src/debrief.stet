@@ -201,7 +201,7 @@ fn row_for(group: Group, own: [StallReport], all: [Sale]) -> Row {
   sales = all.filter(sale => sale.group == group)
   Row {
     group: Flat(group),
-    minutes_open: own.sum(it => it.stall.closes.minutes - it.stall.opens.minutes),
+    minutes_open: own.sum(it => it.stall.minutes_open()),
     passed: own.sum(it => it.passed),
     missed: own.sum(it => it.missed),
     talks: own.sum(it => it.talks),

@@ -26,6 +26,8 @@ pub data Stall {
   talk_minutes: TalkMinutes,  // How long it spends with each resident who stops.
 } where opens.minutes + talk_minutes <= closes.minutes, "must be open for at least one talk"
 
+pub fn Stall.minutes_open(self) -> Int { @closes.minutes - @opens.minutes }
+
 pub type Stalls = List<Stall> where it.size <= 4
 
 pub data Plan is Json { stalls: Stalls }
@@ -35,9 +37,9 @@ pub fn Plan.etag(self) -> Text { "\"{codec.hex(sha256.sha256(json.encode(self)))
 
 // Whether an If-Match header is `*`, or lists this plan's ETag. A weak one never matches.
 // `Request.check_preconditions` would also obey other headers, and refuse a long list.
-pub fn Plan.matches(self, if_match: [u8]) -> Bool {
+pub fn Plan.satisfies_if_match(self, header: [u8]) -> Bool {
   etag = @etag()
-  if_match == "*" or if_match.split(',').any(listed => listed.trim() == etag.bytes)
+  header == "*" or header.split(',').any(listed => listed.trim() == etag.bytes)
 }
 
 // Fails with a 400 unless the plan fits the town and the team's hours.
@@ -50,7 +52,7 @@ pub fn Plan.check(self, town: Town, hours: StallHours) {
     fail invalid.field("stalls[{i}].corner", "isn't one of the corners")
   }
 
-  minutes = @stalls.sum(stall => stall.closes.minutes - stall.opens.minutes)
+  minutes = @stalls.sum(stall => stall.minutes_open())
   if minutes > hours * 60 {
     fail error.bad_request(
       "the stalls are open for {minutes} minutes in all, and a team has {hours * 60}",

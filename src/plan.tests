@@ -52,10 +52,10 @@ test "If-Match names a plan by a star alone, or by its whole tag in a list" {
   plan = Plan { stalls: [] }
   (tag, many) = (plan.etag(), `"other",`.repeat(1_000))
   for named in ["*", tag, ",\t{tag} ,", "W/{tag}, \"a,b\",{tag}", many + tag] {
-    expect plan.matches(named)
+    expect plan.satisfies_if_match(named)
   }
 
   for other in ["", ",", `"*"`, `"a,*,b"`, "W/{tag}", tag.replace(`"`, ""), tag.upper_ascii()] {
-    expect not plan.matches(other)
+    expect not plan.satisfies_if_match(other)
   }
 }

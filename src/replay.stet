@@ -15,7 +15,7 @@ pub data RealTeam { name: Text, score: Int, days: List<List<Stall>> }
 // order.
 pub data RealGame { setup: Setup, town: Town, teams: List<RealTeam> }
 
-// As every setup does.
+// No two teams share a name. That holds of any real game, since `Teams` requires it of a setup.
 spec fn RealGame.has_each_team_once(self) -> Bool {
   every i in 0..@teams.size {
     every j in 0..i { @teams[i].name != @teams[j].name }

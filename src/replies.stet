@@ -1,4 +1,5 @@
-// The reply to each GET, as a function of the stored data and the caller.
+// What the routes send, as functions of the stored data and the caller. privacy.stet answers each
+// GET from here. A write that shows a district or a plan uses `view` or `with_etag` too.
 import json { Json }
 import server/http { SignedIn }
 import ./access
@@ -75,6 +76,7 @@ pub fn team_plan(state: State, member: Str, id: Str, team: Str) -> Plan {
   state.plan(access.team(state, member, id, team))
 }
 
+// A read and a save both send a plan this way.
 pub fn with_etag(plan: Plan) -> http.Response {
   http.json_of(200, plan).header("etag", plan.etag())
 }

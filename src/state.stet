@@ -221,7 +221,7 @@ pub fn State.plan(self, by: Team) -> Plan {
 
 // `if_match` is the request's If-Match header, if it has one.
 pub fn State.set_plan(edit self, by: Team, plan: Plan, if_match: List<u8>?) {
-  claim if succeeds and if_match is some(header) { (old self).plan(by).matches(header) }
+  claim if succeeds and if_match is some(header) { (old self).plan(by).satisfies_if_match(header) }
   claim if succeeds { @plan(by) == plan } else { identical(self, old self) }
 
   row = @district_of(by.district)
@@ -231,7 +231,7 @@ pub fn State.set_plan(edit self, by: Team, plan: Plan, if_match: List<u8>?) {
   }
 
   plan.check(@town_of(by.district), row.setup.stall_hours)
-  if if_match is some(header) and not @plan(by).matches(header) {
+  if if_match is some(header) and not @plan(by).satisfies_if_match(header) {
     fail error.new(412, "the plan has changed, so read it again", code: "plan_changed")
   }
 

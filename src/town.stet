@@ -113,6 +113,8 @@ pub fn Town.footfall(self) -> List<Footfall> {
 
   @corners.map(corner => {
     var hours = List<HourCount>()
+
+    // Hour 24 is for the stops at 24:00 in towns that were saved before those were refused.
     for hour in 0..=24 {
       if counts.get((corner, hour)) is some(passersby) { hours.push(HourCount { hour, passersby }) }
     }
