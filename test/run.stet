@@ -9,6 +9,8 @@ import tasks
 import unix
 import web
 
+const key = "corners-and-word-2027"  // the server's SUPERVISOR_KEY
+
 data Login is Json { name: Text, password: Text }
 data Joined is Json { token: Text }
 
@@ -43,6 +45,60 @@ data Change { team: Text, from_day: Int, stalls: List<Stall> }
 data Replay is Json { runs: Int, changes: List<Change> }
 data TeamResult { team: Text, actual: Int, scores: List<Int> }
 data Results is Json { teams: List<TeamResult> }
+
+// Sends a request, and panics unless it `gets` that status, with that error if it's a refusal, as
+// in "503 busy". So a step that fails is the one that's blamed.
+fn call(
+  api: web.Client,
+  method: Str,
+  path: Url,
+  body: Str = "",
+  gets: Str = "200",
+  timeout: Duration? = none,
+) -> web.Response {
+  request = web.Request {
+    method,
+    body: if body.is_empty() { :empty } else { :json(body) },
+    timeout,
+  }
+
+  :response(reply) = api.send(path, request) else panic("there was no reply")
+  got = if reply.ok() {
+    "{reply.status}"
+  } else {
+    "{reply.status} {reply.json().at("error").text()}"
+  }
+
+  if got != gets {
+    Log.line("{method} {Str(path)} got {got}, and not {gets}")
+    panic("a request got the wrong reply")
+  }
+
+  reply
+}
+
+fn fetch<T: Json + Owned>(api: web.Client, path: Url) -> T {
+  call(api, "GET", path).parse_json<T>()
+}
+
+fn sign_up(url: Url, name: Str) -> web.Client {
+  var api = web.Client { site: web.site(url) }
+  login = Login { name, password: "a long password" }
+  token = call(api, "POST", "/join", json.encode(login)).parse_json<Joined>().token
+  api.auth = web.bearer_from_secret(copy token, url)
+  api
+}
+
+fn sign_up_supervisor(url: Url, name: Str) -> web.Client {
+  var api = sign_up(url, name)
+  api.headers.push(("supervisor-key", key))
+  api
+}
+
+// Returns the new district's id.
+fn add_district(api: web.Client, setup: Setup) -> Text {
+  call(api, "POST", "/districts", json.encode(setup), gets: "201").parse_json<District>().id
+}
 
 fn longest_name(number: Int) -> Text { "{number}".pad_start(60, 'x') }
 
@@ -94,11 +150,11 @@ fn fill_class(api: web.Client, url: Url, id: Str) {
   set_list(api, id, names[..200])
   for name in names[..200] {
     promoter = sign_up(url, name.replace("Я", "я"))
-    _ = promoter.request("/districts/{id}/promoters", web.Request { method: "POST" })
+    _ = call(promoter, "POST", "/districts/{id}/promoters", gets: "204")
   }
 
   set_list(api, id, names[100..])
-  waiting = api.get_json<Promoters>("/districts/{id}/promoters").promoters
+  waiting = fetch<Promoters>(api, "/districts/{id}/promoters").promoters
   if waiting.size != 100 {
     panic("the list should have kept half of those who were waiting")
   }
@@ -106,33 +162,16 @@ fn fill_class(api: web.Client, url: Url, id: Str) {
 
 fn set_list(api: web.Client, id: Str, names: [Text]) {
   list = ClassList { names: copy names }
-  put = web.Request { method: "PUT", body: :json(json.encode(list)) }
-  _ = api.request("/districts/{id}/class-list", put)
-  if api.get_json<ClassList>("/districts/{id}/class-list") != list { panic("the list has changed") }
-}
-
-fn sign_up(url: Url, name: Str) -> web.Client {
-  var api = web.Client { site: web.site(url) }
-  login = Login { name, password: "a long password" }
-  token = api.post_json<Joined>("/join", json.encode(login)).token
-  api.auth = web.bearer_from_secret(copy token, url)
-  api
-}
-
-// Returns the reply's status, and its error if it's a refusal, as in "503 busy".
-fn call(api: web.Client, method: Str, path: Url, body: Str = `{}`) -> Text {
-  :response(reply) =
-    api.send(path, web.Request { method, body: :json(body) }) else panic("there was no reply")
-  if reply.ok() { "{reply.status}" } else { "{reply.status} {reply.json().at("error").text()}" }
+  _ = call(api, "PUT", "/districts/{id}/class-list", json.encode(list), gets: "204")
+  if fetch<ClassList>(api, "/districts/{id}/class-list") != list { panic("the list has changed") }
 }
 
 // Returns the id of a small game that has one selling day.
 fn small_game(api: web.Client, days_played: Int) -> Text {
-  setup = Setup { name: "Small", teams: ["red"], selling_days: 1, stall_hours: 96 }
-  id = api.post_json<District>("/districts", json.encode(setup)).id
+  id = add_district(api, Setup { name: "Small", teams: ["red"], selling_days: 1, stall_hours: 96 })
   whole = largest_town()
   town = Town { ..whole, residents: copy whole.residents[..10], friendships: [] }
-  _ = call(api, "PUT", "/districts/{id}/town", json.encode(town))
+  _ = call(api, "PUT", "/districts/{id}/town", json.encode(town), gets: "204")
   _ = call(api, "POST", "/districts/{id}/start")
   for day in 1..=days_played { _ = call(api, "POST", "/districts/{id}/days/{day}") }
   id
@@ -151,60 +190,45 @@ fn largest_replay(scores: Scores, runs: Int) -> Text {
 data Others { tom: web.Client, ann: web.Client, over: Text, playing: Text }
 
 fn others_at(url: Url) -> Others {
-  var tom = sign_up(url, "tom")
-  tom.headers.push(("supervisor-key", key))
+  tom = sign_up_supervisor(url, "tom")
   (over, playing, ann) = (small_game(tom, 4), small_game(tom, 0), sign_up(url, "ann"))
-  _ = call(ann, "POST", "/districts/{playing}/promoters")
+  _ = call(ann, "POST", "/districts/{playing}/promoters", gets: "204")
   _ = call(tom, "PUT", "/districts/{playing}/promoters/ann", `{"team":"red"}`)
   Others { tom, ann, over, playing }
 }
 
-fn Others.ask_for_replay(self, body: Str = `{}`) -> Text {
-  call(@tom, "POST", "/districts/{@over}/replays", body)
+fn Others.ask_for_replay(self, body: Str = `{}`, gets: Str) {
+  _ = call(@tom, "POST", "/districts/{@over}/replays", body, gets)
 }
 
 // A scene can't show this, since there a replay takes no time.
 fn Others.carry_on_during_replay(self) {
   _ = tasks.sleep(1s)
   began = Clock.monotonic()
-  replies = [
-    call(@ann, "PUT", "/districts/{@playing}/teams/red/plan", json.encode(largest_plan())),
-    call(@tom, "POST", "/districts/{@playing}/days/1"),
-    call(@ann, "POST", "/districts/{@over}/replays"),
-    call(@tom, "POST", "/districts/{@playing}/replays"),
-    @ask_for_replay(`{"changes":[{"team":"blue","from_day":1,"stalls":[]}]}`),
-  ].join(", ")
-
+  _ = call(@ann, "PUT", "/districts/{@playing}/teams/red/plan", json.encode(largest_plan()))
+  _ = call(@tom, "POST", "/districts/{@playing}/days/1")
+  _ = call(@ann, "POST", "/districts/{@over}/replays", `{}`, gets: "404 not_found")
+  _ = call(@tom, "POST", "/districts/{@playing}/replays", `{}`, gets: "409 not_finished")
+  @ask_for_replay(`{"changes":[{"team":"blue","from_day":1,"stalls":[]}]}`, gets: "400 bad_request")
   if Clock.monotonic() - began > 1s { panic("the replay held up other requests") }
-  if replies != "200, 200, 404 not_found, 409 not_finished, 400 bad_request" {
-    panic("during the replay, others got {replies}")
-  }
 
   // These are enough to reach every core.
-  if tasks.map_index(16, _ => @ask_for_replay()).any(reply => reply != "503 busy") {
-    panic("a second replay wasn't refused")
-  }
+  _ = tasks.map_index(16, _ => @ask_for_replay(gets: "503 busy"))
 }
 
 // This name is on the class list, but `fill_class` gives it no account.
 const successor_name = listed_name(299)
 
-fn hand_over(sue: web.Client, id: Str, name: Str) -> Text {
-  call(sue, "PUT", "/districts/{id}/supervisor", json.encode(Successor { name }))
+fn hand_over(sue: web.Client, id: Str, name: Str, gets: Str) {
+  _ = call(sue, "PUT", "/districts/{id}/supervisor", json.encode(Successor { name }), gets)
 }
 
 fn hand_over_during_replay(sue: web.Client, successor: web.Client, others: Others, id: Str) {
-  replies = [
-    call(successor, "POST", "/districts/{id}/promoters"),
-    hand_over(sue, id, "Я".repeat(32_000)),
-    hand_over(sue, id, successor_name),
-    call(sue, "POST", "/districts/{id}/replays"),
-    others.ask_for_replay(),  // Hers is still running.
-  ].join(", ")
-
-  if replies != "204, 404 not_found, 204, 404 not_found, 503 busy" {
-    panic("the handover got {replies}")
-  }
+  _ = call(successor, "POST", "/districts/{id}/promoters", gets: "204")
+  hand_over(sue, id, "Я".repeat(32_000), gets: "404 not_found")
+  hand_over(sue, id, successor_name, gets: "204")
+  _ = call(sue, "POST", "/districts/{id}/replays", `{}`, gets: "404 not_found")
+  others.ask_for_replay(gets: "503 busy")  // Hers is still running.
 }
 
 // Sue hands the district over while she waits for her answer.
@@ -217,9 +241,14 @@ fn check_largest_replay(
 ) {
   runs = Env.get("REPLAY_RUNS")?.to_int() else 10  // slow/largest-replay.sh asks for all 30.
   body = largest_replay(scores, runs)
-  post = web.Request { method: "POST", body: :json(body), timeout: 10m }
   (results, _) = tasks.all(
-    () => sue.request("/districts/{id}/replays", post).parse_json<Results>().teams,
+    () => call(
+      sue,
+      "POST",
+      "/districts/{id}/replays",
+      body,
+      timeout: 10m,
+    ).parse_json<Results>().teams,
     () => {
       others.carry_on_during_replay()
       hand_over_during_replay(sue, successor, others, id)
@@ -232,15 +261,16 @@ fn check_largest_replay(
     }
   }
 
-  if others.ask_for_replay() != "200" { panic("the server is still busy") }
+  others.ask_for_replay(gets: "200")  // The server is free again.
 
   impatient = web.Request { method: "POST", body: :json(`{"runs":30}`), timeout: 1s }
-  _ = successor.send("/districts/{id}/replays", impatient)
-  _ = tasks.sleep(2s)
-  if others.ask_for_replay() != "200" { panic("a replay went on after its caller had hung up") }
-}
+  if successor.send("/districts/{id}/replays", impatient) is :response(reply) {
+    panic("the caller got {reply.status} before they could hang up")
+  }
 
-const key = "corners-and-word-2027"
+  _ = tasks.sleep(2s)
+  others.ask_for_replay(gets: "200")
+}
 
 fn program() -> exec.Command { settings.program("PROGRAM") else panic("PROGRAM isn't set") }
 
@@ -271,45 +301,44 @@ fn start() -> exec.Child {
 fn main() {
   url = settings.url("URL") else panic("URL isn't set")
   check_empty_key()
-  var server = start(), api = sign_up(url, "sue")
-  api.headers.push(("supervisor-key", key))
+  var server = start()
+  api = sign_up_supervisor(url, "sue")
 
   teams = List.filled_by(10, i => "{i}".pad_start(30, 'x'))
   setup = Setup { name: longest_name(0), teams, selling_days: 60, stall_hours: 96 }
-  id = api.post_json<District>("/districts", json.encode(setup)).id
+  id = add_district(api, setup)
   fill_class(api, url, id)
   town = largest_town()
   for body in [bulkiest_json(town), json.encode(town)] {
-    _ = api.request("/districts/{id}/town", web.Request { method: "PUT", body: :json(body) })
+    _ = call(api, "PUT", "/districts/{id}/town", body, gets: "204")
   }
 
-  if api.get_json<Town>("/districts/{id}/town") != town { panic("the town has changed") }
-  _ = api.get("/districts/{id}/corners")
-  _ = api.request("/districts/{id}/start", web.Request { method: "POST" })
+  if fetch<Town>(api, "/districts/{id}/town") != town { panic("the town has changed") }
+  _ = call(api, "GET", "/districts/{id}/corners")
+  _ = call(api, "POST", "/districts/{id}/start")
   for team in teams {
-    put = web.Request { method: "PUT", body: :json(json.encode(largest_plan())) }
-    _ = api.request("/districts/{id}/teams/{team}/plan", put)
+    _ = call(api, "PUT", "/districts/{id}/teams/{team}/plan", json.encode(largest_plan()))
   }
 
   for day in 1..=63 {
-    _ = api.request("/districts/{id}/days/{day}", web.Request { method: "POST" })
+    _ = call(api, "POST", "/districts/{id}/days/{day}")
     if day == 30 {
       _ = exec.stop(server, :kill, 0s)
       server = start()
     }
   }
 
-  scores = api.get_json<Scores>("/districts/{id}/scores")
+  scores = fetch<Scores>(api, "/districts/{id}/scores")
   total = scores.teams.sum(placing => placing.score)
   if not scores.is_final or not (1 <= total <= 1_000) { panic("the scores are impossible") }
   for Placing { team, score } in scores.teams {
-    _ = api.get("/districts/{id}/teams/{team}/days/1")
-    days = api.get_json<History>("/districts/{id}/teams/{team}/days").days
+    _ = call(api, "GET", "/districts/{id}/teams/{team}/days/1")
+    days = fetch<History>(api, "/districts/{id}/teams/{team}/days").days
     if days.size != 63 or days.sum(day => day.sign_ups - day.cancellations) != score {
       panic("the reports don't add up to the score")
     }
 
-    rows = api.get_json<Debrief>("/districts/{id}/teams/{team}/debrief").rows
+    rows = fetch<Debrief>(api, "/districts/{id}/teams/{team}/debrief").rows
     if rows.sum(row => row.stayed) != score
         or rows.sum(row => row.sign_ups) != days.sum(day => day.sign_ups) {
       panic("the debrief doesn't add up to the reports")
@@ -318,11 +347,11 @@ fn main() {
 
   successor = sign_up(url, successor_name)
   check_largest_replay(api, successor, others_at(url), id, scores)
-  if successor.get_json<Scores>("/districts/{id}/scores") != scores {
+  if fetch<Scores>(successor, "/districts/{id}/scores") != scores {
     panic("the handover has changed the scores")
   }
 
-  _ = successor.request("/districts/{id}", web.Request { method: "DELETE" })
+  _ = call(successor, "DELETE", "/districts/{id}", gets: "204")
 
   // On Windows, :term is a kill.
   stopped = exec.stop(server, :term, 10s)
