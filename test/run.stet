@@ -46,6 +46,40 @@ data Replay is Json { runs: Int, changes: List<Change> }
 data TeamResult { team: Text, actual: Int, scores: List<Int> }
 data Results is Json { teams: List<TeamResult> }
 
+fn program() -> exec.Command { settings.program("PROGRAM") else panic("PROGRAM isn't set") }
+
+fn with_key(value: Str) -> exec.Start {
+  exec.Start {
+    settings: [exec.any_env("SUPERVISOR_KEY", value)],
+    overrides: exec.any_environment(),
+  }
+}
+
+// Only a real process shows whether an empty variable can be told from one that isn't set.
+fn check_empty_key() {
+  if exec.run(program(), with_key(""), timeout: 20s).code() != 2 {
+    panic("an empty key didn't stop the server")
+  }
+
+  if not io.list_names(".").is_empty() { panic("the server made files despite its empty key") }
+}
+
+// Starts the server, and waits until it says that it's ready.
+fn start() -> exec.Child {
+  options = exec.Start { ..with_key(key), output: :pipe, error: :inherit }
+  :started(server) = exec.start(program(), options) else panic("the server didn't start")
+  if Exec.stream(server, :output)?.next() is none { panic("the server didn't start") }
+  server
+}
+
+fn check_clean_stop(take server: exec.Child) {
+  // On Windows, :term is a kill.
+  stopped = exec.stop(server, :term, 10s)
+  if stopped is not :exited(0) and Process.system() is not :windows {
+    panic("the server didn't stop cleanly")
+  }
+}
+
 // Sends a request, and panics unless it `gets` that status, with that error if it's a refusal, as
 // in "503 busy". So a step that fails is the one that's blamed.
 fn call(
@@ -98,6 +132,10 @@ fn sign_up_supervisor(url: Url, name: Str) -> web.Client {
 // Returns the new district's id.
 fn add_district(api: web.Client, setup: Setup) -> Text {
   call(api, "POST", "/districts", json.encode(setup), gets: "201").parse_json<District>().id
+}
+
+fn play_days(api: web.Client, id: Str, first: Int, last: Int) {
+  for day in first..=last { _ = call(api, "POST", "/districts/{id}/days/{day}") }
 }
 
 fn longest_name(number: Int) -> Text { "{number}".pad_start(60, 'x') }
@@ -166,15 +204,43 @@ fn set_list(api: web.Client, id: Str, names: [Text]) {
   if fetch<ClassList>(api, "/districts/{id}/class-list") != list { panic("the list has changed") }
 }
 
-// Returns the id of a small game that has one selling day.
-fn small_game(api: web.Client, days_played: Int) -> Text {
-  id = add_district(api, Setup { name: "Small", teams: ["red"], selling_days: 1, stall_hours: 96 })
-  whole = largest_town()
-  town = Town { ..whole, residents: copy whole.residents[..10], friendships: [] }
-  _ = call(api, "PUT", "/districts/{id}/town", json.encode(town), gets: "204")
+// Returns the id of a game that has started, in which every team has a plan.
+fn start_largest_game(api: web.Client, url: Url) -> Text {
+  teams = List.filled_by(10, i => "{i}".pad_start(30, 'x'))
+  id = add_district(api, Setup { name: longest_name(0), teams, selling_days: 60, stall_hours: 96 })
+  fill_class(api, url, id)
+  town = largest_town()
+  for body in [bulkiest_json(town), json.encode(town)] {
+    _ = call(api, "PUT", "/districts/{id}/town", body, gets: "204")
+  }
+
+  if fetch<Town>(api, "/districts/{id}/town") != town { panic("the town has changed") }
+  _ = call(api, "GET", "/districts/{id}/corners")
   _ = call(api, "POST", "/districts/{id}/start")
-  for day in 1..=days_played { _ = call(api, "POST", "/districts/{id}/days/{day}") }
+  for team in teams {
+    _ = call(api, "PUT", "/districts/{id}/teams/{team}/plan", json.encode(largest_plan()))
+  }
+
   id
+}
+
+// The final scores have to agree with each team's reports and debrief.
+fn check_scores(api: web.Client, id: Str, scores: Scores) {
+  total = scores.teams.sum(placing => placing.score)
+  if not scores.is_final or not (1 <= total <= 1_000) { panic("the scores are impossible") }
+  for Placing { team, score } in scores.teams {
+    _ = call(api, "GET", "/districts/{id}/teams/{team}/days/1")
+    days = fetch<History>(api, "/districts/{id}/teams/{team}/days").days
+    if days.size != 63 or days.sum(day => day.sign_ups - day.cancellations) != score {
+      panic("the reports don't add up to the score")
+    }
+
+    rows = fetch<Debrief>(api, "/districts/{id}/teams/{team}/debrief").rows
+    if rows.sum(row => row.stayed) != score
+        or rows.sum(row => row.sign_ups) != days.sum(day => day.sign_ups) {
+      panic("the debrief doesn't add up to the reports")
+    }
+  }
 }
 
 // It has the most changes, and every letter of its names is escaped.
@@ -184,6 +250,28 @@ fn largest_replay(scores: Scores, runs: Int) -> Text {
   })
 
   json.pretty(json.encode(Replay { runs, changes }), "    ").replace("x", `\u0078`)
+}
+
+fn check_largest_replay(api: web.Client, id: Str, scores: Scores) {
+  runs = Env.get("REPLAY_RUNS")?.to_int() else 10  // slow/largest-replay.sh asks for all 30.
+  reply = call(api, "POST", "/districts/{id}/replays", largest_replay(scores, runs), timeout: 10m)
+  results = reply.parse_json<Results>().teams
+  for Placing { team, score } in scores.teams {
+    if not results.any(it => it.team == team and it.actual == score and it.scores.size == runs) {
+      panic("the replay has left out a team")
+    }
+  }
+}
+
+// Returns the id of a small game that has one selling day.
+fn small_game(api: web.Client, days_played: Int) -> Text {
+  id = add_district(api, Setup { name: "Small", teams: ["red"], selling_days: 1, stall_hours: 96 })
+  whole = largest_town()
+  town = Town { ..whole, residents: copy whole.residents[..10], friendships: [] }
+  _ = call(api, "PUT", "/districts/{id}/town", json.encode(town), gets: "204")
+  _ = call(api, "POST", "/districts/{id}/start")
+  play_days(api, id, 1, days_played)
+  id
 }
 
 // Tom supervises a game that's over, and one that Ann is playing in.
@@ -231,131 +319,47 @@ fn hand_over_during_replay(sue: web.Client, successor: web.Client, others: Other
   others.ask_for_replay(gets: "503 busy")  // Hers is still running.
 }
 
-// Sue hands the district over while she waits for her answer.
-fn check_largest_replay(
-  sue: web.Client,
-  successor: web.Client,
-  others: Others,
-  id: Str,
-  scores: Scores,
-) {
-  runs = Env.get("REPLAY_RUNS")?.to_int() else 10  // slow/largest-replay.sh asks for all 30.
-  body = largest_replay(scores, runs)
-  (results, _) = tasks.all(
-    () => call(
-      sue,
-      "POST",
-      "/districts/{id}/replays",
-      body,
-      timeout: 10m,
-    ).parse_json<Results>().teams,
-    () => {
-      others.carry_on_during_replay()
-      hand_over_during_replay(sue, successor, others, id)
-    },
-  )
-
-  for Placing { team, score } in scores.teams {
-    if not results.any(it => it.team == team and it.actual == score and it.scores.size == runs) {
-      panic("the replay has left out a team")
-    }
-  }
-
-  others.ask_for_replay(gets: "200")  // The server is free again.
-
+// A replay whose caller hangs up has to stop, and let the next one start.
+fn check_hang_up(api: web.Client, others: Others, id: Str) {
   impatient = web.Request { method: "POST", body: :json(`{"runs":30}`), timeout: 1s }
-  if successor.send("/districts/{id}/replays", impatient) is :response(reply) {
-    panic("the caller got {reply.status} before they could hang up")
+  if api.send("/districts/{id}/replays", impatient) is :response(_) {
+    panic("the caller was answered before they could hang up")
   }
 
   _ = tasks.sleep(2s)
   others.ask_for_replay(gets: "200")
 }
 
-fn program() -> exec.Command { settings.program("PROGRAM") else panic("PROGRAM isn't set") }
-
-fn with_key(value: Str) -> exec.Start {
-  exec.Start {
-    settings: [exec.any_env("SUPERVISOR_KEY", value)],
-    overrides: exec.any_environment(),
-  }
-}
-
-// Only a real process shows whether an empty variable can be told from one that isn't set.
-fn check_empty_key() {
-  if exec.run(program(), with_key(""), timeout: 20s).code() != 2 {
-    panic("an empty key didn't stop the server")
-  }
-
-  if not io.list_names(".").is_empty() { panic("the server made files despite its empty key") }
-}
-
-// Starts the server, and waits until it says that it's ready.
-fn start() -> exec.Child {
-  options = exec.Start { ..with_key(key), output: :pipe, error: :inherit }
-  :started(server) = exec.start(program(), options) else panic("the server didn't start")
-  if Exec.stream(server, :output)?.next() is none { panic("the server didn't start") }
-  server
-}
-
 fn main() {
   url = settings.url("URL") else panic("URL isn't set")
   check_empty_key()
   var server = start()
-  api = sign_up_supervisor(url, "sue")
+  sue = sign_up_supervisor(url, "sue")
+  id = start_largest_game(sue, url)
 
-  teams = List.filled_by(10, i => "{i}".pad_start(30, 'x'))
-  setup = Setup { name: longest_name(0), teams, selling_days: 60, stall_hours: 96 }
-  id = add_district(api, setup)
-  fill_class(api, url, id)
-  town = largest_town()
-  for body in [bulkiest_json(town), json.encode(town)] {
-    _ = call(api, "PUT", "/districts/{id}/town", body, gets: "204")
-  }
+  play_days(sue, id, 1, 30)
+  _ = exec.stop(server, :kill, 0s)
+  server = start()
+  play_days(sue, id, 31, 63)
+  scores = fetch<Scores>(sue, "/districts/{id}/scores")
+  check_scores(sue, id, scores)
 
-  if fetch<Town>(api, "/districts/{id}/town") != town { panic("the town has changed") }
-  _ = call(api, "GET", "/districts/{id}/corners")
-  _ = call(api, "POST", "/districts/{id}/start")
-  for team in teams {
-    _ = call(api, "PUT", "/districts/{id}/teams/{team}/plan", json.encode(largest_plan()))
-  }
+  // Sue hands the district over while she waits for her replay.
+  (successor, others) = (sign_up(url, successor_name), others_at(url))
+  _ = tasks.all(
+    () => check_largest_replay(sue, id, scores),
+    () => {
+      others.carry_on_during_replay()
+      hand_over_during_replay(sue, successor, others, id)
+    },
+  )
 
-  for day in 1..=63 {
-    _ = call(api, "POST", "/districts/{id}/days/{day}")
-    if day == 30 {
-      _ = exec.stop(server, :kill, 0s)
-      server = start()
-    }
-  }
-
-  scores = fetch<Scores>(api, "/districts/{id}/scores")
-  total = scores.teams.sum(placing => placing.score)
-  if not scores.is_final or not (1 <= total <= 1_000) { panic("the scores are impossible") }
-  for Placing { team, score } in scores.teams {
-    _ = call(api, "GET", "/districts/{id}/teams/{team}/days/1")
-    days = fetch<History>(api, "/districts/{id}/teams/{team}/days").days
-    if days.size != 63 or days.sum(day => day.sign_ups - day.cancellations) != score {
-      panic("the reports don't add up to the score")
-    }
-
-    rows = fetch<Debrief>(api, "/districts/{id}/teams/{team}/debrief").rows
-    if rows.sum(row => row.stayed) != score
-        or rows.sum(row => row.sign_ups) != days.sum(day => day.sign_ups) {
-      panic("the debrief doesn't add up to the reports")
-    }
-  }
-
-  successor = sign_up(url, successor_name)
-  check_largest_replay(api, successor, others_at(url), id, scores)
+  others.ask_for_replay(gets: "200")  // The server is free again.
+  check_hang_up(successor, others, id)
   if fetch<Scores>(successor, "/districts/{id}/scores") != scores {
     panic("the handover has changed the scores")
   }
 
   _ = call(successor, "DELETE", "/districts/{id}", gets: "204")
-
-  // On Windows, :term is a kill.
-  stopped = exec.stop(server, :term, 10s)
-  if stopped is not :exited(0) and Process.system() is not :windows {
-    panic("the server didn't stop cleanly")
-  }
+  check_clean_stop(server)
 }
