@@ -338,126 +338,117 @@ A team is never shown a rival's plan or reports, or the town. But it can rightly
 
 ## What's proved and what's tested
 
-The proofs are about calls that return: they don't rule out a panic, and they trust the library that
-stores the rows and signs people in.
+Find a rule in the tables below. The middle column says how it's checked.
 
-**Proved of a day,** for every town, set of stalls and roll of the dice: - A resident gets a
-contract only with a team whose stall they passed that day while it was open, after a talk that fit
-their patience and ended by closing time. No stall's talks overlap. - The contract has that stall's
-offer and length of talk, and suits them just when the offer is what they need. Nobody signs again
-with the team that they're already with. - No resident is the customer of two teams. - A team's
-score is the number of residents who are with it now and signed at least three days ago. - Someone
-who leaves and rejoins counts once: in the score, in `customers` and in `ever_signed_up`. - The
-scoreboard has each team once, with that score, from highest to lowest. A team's rank is one more
-than the number of teams that scored more. - A report has just its own team's stalls, and names just
-the residents who signed with the team that day. It says rightly who is returning, and who thought
-well of the team that morning. - A report has one cancellation for each customer that the team lost
-that day, and no others. - A resident starts with no opinion of any team. Hearing a remark moves
-their opinion of that team by one step, up to three either way, and moves no other.
+- **Proved** means that it holds for every input. The proofs are about calls that return, so they
+  don't rule out a panic, and they trust the library that stores the rows and signs people in.
+- **Guarded** means that the server checks it whenever anything is saved, and refuses a change that
+  breaks it.
+- **Tested** means that it has only been tried, on examples, random games or simulated crashes.
 
-These would all hold of a day on which nobody stopped. That people do stop, sign up, leave and talk
-is only tested.
+A rule about saved data is proved for every route and for the nightly job. That says nothing of data
+that was saved before the rule was added, or of whether a route saves what it was sent. Where the
+proof is of one step, it's only tested that each route hands that step the right plan, list or
+account. It's also only tested that valid requests are accepted, and that each GET sends what's
+saved.
 
-**Proved of the saved data,** for every route and for the nightly job: - Each saved day follows from
-the day before, in the district's own town, with exactly the stalls in its teams' plans, or with
-none after the selling days. Every team's report is saved with it. So all of the above holds of
-what's saved. - A team signs up only residents who pass a stall in its saved plan. - A game starts
-with no customers and moves on one day at a time. Its status follows its days. - A district's setup
-and reports never change until it's deleted, and nor does its town once the game has started. - The
-next night is set only as the game starts or a day is played, and is then 1 to 25 hours away. That
-it's at `night_hour` is only tested. - A plan is saved only for one of the district's teams, while
-there's a selling day left, and only if its corners exist and it fits the team's hours. - Only the
-supervisor deletes a district, sets its town, changes its class list, gives someone a team or plays
-a day before its night. (The nightly job checks on every call that the night has come.) Only a team
-or the supervisor changes its plan. - While a district has a class list, everyone who is waiting in
-it is on the list. Matching names to accounts is only tested. - Only its supervisor hands a district
-over, and only to someone who is waiting in it. Nobody becomes both the supervisor and a promoter of
-one district. - A handover changes only who supervises, and ends the successor's wait. Everything
-else in every district stays as it was, including the next night.
+`stet prove --thorough` and `stet test --thorough --scripts` run these checks. The second also plays
+the largest game on the built server, where a day takes about 30 ms, and then debriefs it, replays
+it with 10 runs and hands it over. slow/largest-replay.sh does the same with all 30.
 
-All but the first and last of those are also checked whenever anything is saved. They say nothing of
-data that was saved before the rule was added, or of whether a route saves what it was sent.
+### Customers and scores
 
-**Proved of single steps.** That each route hands its step the right plan, list or account is only
-tested. - A plan passes its check whenever its corners exist and it fits the team's hours. - A save
-with `If-Match` replaces only a plan that the header matches, and a refused one changes nothing.
-What a header matches, and that different plans have different `ETag`s, is only tested. - Clearing
-out those who aren't on a new class list removes nobody who is listed, has a team or is in another
-district. - A handover is made whenever the successor is waiting and supervises fewer than 20
-districts. Otherwise it changes nothing. - The step that deletes an account succeeds only if it
-supervises no district, and changes nothing of any district but who has a place there. The compiler
-checks that no module but src/state.stet deletes one.
+The proofs about a day and its reports cover every town, set of stalls and roll of the dice. But
+they would all hold of a day on which nobody stopped.
 
-**Proved of a debrief,** taking the team's reports as true: - Each stall that was out has exactly
-one row, which it shares with just those that agree in the field that was asked for. The rows go by
-most `stayed`. - A row counts just the sign-ups that its stalls made, and each has exactly one fate.
-It's under `left` if the reports cancel that resident's sign-up of that day. Otherwise it has
-`stayed` if it's three days old, and is `too_new` if not.
+| Rule | Check | Limits |
+|-|-|-|
+| A resident gets a contract only with a team whose stall they passed that day while it was open, after a talk that fit their patience and ended by closing time. No stall's talks overlap. | Proved | |
+| A contract has its stall's offer and length of talk, and suits the resident just when the offer is what they need. | Proved | |
+| No resident is the customer of two teams, or signs again with the team that they're already with. | Proved | |
+| A team's score is the number of residents who are with it now and signed at least three days ago. | Proved | |
+| Someone who leaves and rejoins counts once in the score, in `customers` and in `ever_signed_up`. | Proved | |
+| The scoreboard has each team once, with that score, from highest to lowest. A team's rank is one more than the number of teams that scored more. | Proved | |
+| A resident starts with no opinion of any team. A remark moves their opinion of that team by one step, up to three either way, and moves no other. | Proved | That opinions follow from what friends said is only tested. |
+| People do stop, sign up, leave and talk, at the odds that this page gives. | Tested | |
+| The counts of passersby are right, and a stall can meet every stop in a new town. | Tested | |
 
-That a report credits each sign-up to the right stall, and gives each cancellation the right day of
-signing, is only tested. A debrief relies on both to put each fate in the right row.
+### Reports and debriefs
 
-That the rows' `stayed` add up to the score in that day's report is checked on every call.
+The proofs about a debrief take the team's reports as true.
 
-**Proved of a replay:**
-- It's given the finished game's own setup and town, and the stalls in each selling day's reports.
-  It's never given the real game's hidden dice, or anything about its customers but the scores.
-- A run plays every day once, in that town, by the function that plays real days. So it keeps the
-  rules above on contracts and talks.
-- On a selling day each team has exactly its real stalls, or those of its latest change that has
-  begun. Nobody else has any, and after the selling days there are none.
-- No two runs have the same seed for their luck, unless they have the same number and `dice`.
+| Rule | Check | Limits |
+|-|-|-|
+| A report has just its team's stalls, and names just the residents who signed with the team that day. It says rightly who is returning, and who thought well of the team that morning. | Proved | Its crowds, needs and times, the stall that it credits, and that it lists nobody twice are only tested. |
+| A report has one cancellation for each customer that the team lost that day, and no others. | Proved | The reason and the day of signing are only tested. |
+| In a debrief, each stall that was out has exactly one row, which it shares with just those that agree in the field that was asked for. The rows go by most `stayed`. | Proved | The order of rows that tie, and that it covers the days that were asked for, are only tested. |
+| A row counts just its own stalls' sign-ups, and each has exactly one fate. It's under `left` if the reports cancel it. Otherwise it has `stayed` if it's three days old, and is `too_new` if not. | Proved | This relies on the reports' stalls and days of signing, above. A row's other totals, and which reason a cancellation is under, are only tested. |
+| The rows' `stayed` add up to the score in that day's report. | Checked on every call | |
 
-The compiler also checks that the route can't save anything, and that the runs use nothing but the
-game and the request, so the same request gets the same scores.
+### Days and nights
 
-**Proved of who sees what:** - Only a team's promoters and the supervisor get permission to see or
-change its plan and reports, and only the supervisor gets permission to run a district. That none of
-them is wrongly turned away is only tested. - No reply to a promoter's GET, and no refusal of one,
-depends on a rival's plan or reports, on the class list or whether there is one, or on anything
-about the town but its counts of passersby. - No GET shows anyone, even the supervisor, the hidden
-dice or the residents' contracts and opinions, beyond the scores and the reports that they may read.
+| Rule | Check | Limits |
+|-|-|-|
+| Each saved day follows from the day before, in the district's own town, with exactly the stalls in its teams' plans, or with none after the selling days. Every team's report is saved with it. So what's proved of a day holds of what's saved. | Proved | |
+| A team signs up only residents who pass a stall in its saved plan. | Proved and guarded | |
+| A game starts with no customers and moves on one day at a time. Its status follows its days. | Proved and guarded | |
+| A district's setup and reports never change until it's deleted, and nor does its town once the game has started. | Proved and guarded | |
+| The next night is set only as the game starts or a day is played, and is then 1 to 25 hours away. | Proved and guarded | That it's at `night_hour` is only tested. |
+| Only the supervisor plays a day before its night. | Proved and guarded | The proof relies on the nightly job, which checks on every call that the night has come. |
+| Each night comes once, through crashes, races and outages. | Tested | |
+| A game that was saved with stops at 24:00 plays on as before. | Tested | |
 
-That proof is in src/privacy.stet, the only module through which a GET can read a district's data.
-It doesn't treat a district's setup, promoters, scores or counts of passersby as secret, so hiding
-those from outsiders is only tested. It takes the counts to be whatever `Town.footfall` returns. It
-says nothing of timing, of the replies to writes, or of what a team's own reports give away.
+### Plans
 
-**Proved of the supervisor key:** the comparison accepts exactly the key's bytes. The compiler also
-checks that adding a district takes the permission that `access.founder` gives, and that only
-src/supervisor_key.stet can read the server's copy of the key.
+| Rule | Check | Limits |
+|-|-|-|
+| Only a team or the supervisor changes its plan. | Proved and guarded | |
+| A plan is saved only for one of the district's teams, while there's a selling day left, and only if its corners exist and it fits the team's hours. | Proved and guarded | |
+| A plan passes its check whenever its corners exist and it fits the team's hours. | Proved of one step | |
+| A save with `If-Match` replaces only a plan that the header matches, and a refused one changes nothing. | Proved of one step | What a header matches, and that different plans have different `ETag`s, are only tested. |
 
-**True by how the data is stored:** a promoter has at most one team in a district, and a district
-has exactly one supervisor.
+### Districts and their people
 
-**Checked whenever anything is saved, and not proved:** the limits of 20 districts and 200
-promoters.
+| Rule | Check | Limits |
+|-|-|-|
+| A district has exactly one supervisor, and a promoter has at most one team in it. | True by how it's stored | |
+| Only the supervisor deletes a district, sets its town, changes its class list, gives someone a team or removes someone else. | Proved and guarded | |
+| Nobody sets up a district without the `SUPERVISOR_KEY`, if there is one. | Tested | Only the comparison is proved, to accept exactly the key's bytes. The compiler checks that adding a district takes the permission that `access.founder` gives. |
+| The server won't start with a key that's short, or has a character that can't be sent. | Tested | |
+| A member supervises at most 20 districts, and a district has at most 200 promoters. | Guarded | |
+| While a district has a class list, everyone who is waiting in it is on the list. | Proved and guarded | That names match as they do at login, that those who are listed may ask, and that no name is listed twice are only tested. |
+| Clearing out those who aren't on a new class list removes nobody who is listed, has a team or is in another district. | Proved of one step | |
+| Asking again to join saves nothing, and someone who has only a district's id can save nothing there but their place. | Tested | |
+| Only its supervisor hands a district over, and only to someone who is waiting in it. Nobody becomes both its supervisor and a promoter. | Proved and guarded | That the name is matched as at login, and never to a deleted account, is only tested. So is that just one of two handovers at once is made. |
+| A handover changes only who supervises, and ends the successor's wait. All else in every district stays as it was, including the next night. | Proved | |
+| A handover is made whenever the successor is waiting and supervises fewer than 20 districts. Otherwise it changes nothing. | Proved of one step | Which refusal it gives is only tested. |
+| An account is deleted only if it supervises no district, and that changes nothing of any district but who has a place there. | Proved of one step | The compiler checks that only src/state.stet deletes accounts. That anyone who supervises nothing can delete theirs, and that the clean-up takes just their places, are only tested. |
+| No district is left unsupervised if an account is deleted just as it sets one up or is handed one. | Tested | |
 
-**Only tested:** - That a played day gives each of the odds the right inputs, by counting how often
-people stop, sign up, leave and talk in large crowds. - The rest of a report, by an audit of random
-games: its crowds, needs and times, that it lists nobody twice, why each customer left, and that
-opinions follow from what friends said. - That a team's own reports, and the replies to its writes,
-don't give away a rival's plan or the town. Whole games are played with two plans that do equally
-well, and have to look the same to the rival. - That listed names match accounts as they do at
-login, by comparing the two on every letter that has another case or form, and on random mixtures.
-That those who are listed may ask, that a name can't be listed twice, and that the replies to writes
-don't give away who else is listed. - That `SUPERVISOR_KEY` is read and required, that the server
-stops if it's short or can't be sent, and that the key reaches no reply, log or file. - The rest of
-a debrief: its other totals, which reason a cancellation is under, the order of rows that tie, and
-that it covers the days that were asked for. Random games compare its fates with the residents' own
-contracts. - That a replay's changes are checked, that a run starts afresh from its own seed, that
-the scores, medians and firsts are those of its runs, and that `actual` is the real score. - That
-only one replay runs at a time, and that other requests are answered and a supervisor can play a day
-meanwhile. No test has a night fall during one. - That a handover finds its successor as a login
-would, and never a deleted account. Which refusal it gives, that only one of two at once is made,
-and that a replay that has begun is still answered. - That each GET sends what's saved, and that
-only signing up tells whether a name has an account. - That anyone who supervises nothing can delete
-their account, and that the clean-up takes just their places. That a handover or a new district at
-the same moment leaves none without a supervisor. - That asking again to join saves nothing, and
-that someone who has only a district's id can save nothing there but their place. - That the counts
-of passersby are right, and that a stall can meet every stop in a new town. That a game which was
-saved with stops at 24:00 plays on as before. - That valid requests are accepted, and that each
-night comes once, through crashes, races and outages.
+### Replays
 
-The largest game is played on the built server, where a day takes about 30 ms. It's then debriefed,
-replayed with 10 runs and handed over. slow/largest-replay.sh does the same with all 30.
+| Rule | Check | Limits |
+|-|-|-|
+| A replay is given the finished game's own setup and town, and the stalls in each selling day's reports. It's never given the real game's hidden dice, or anything about its customers but the scores. | Proved | |
+| A run plays every day once, in that town, by the function that plays real days. So it keeps the rules above on contracts and talks. | Proved | |
+| On a selling day each team has exactly its real stalls, or those of its latest change that has begun. Nobody else has any, and after the selling days there are none. | Proved | That changes are checked as plans are is only tested. |
+| No two runs have the same seed for their luck, unless they have the same number and `dice`. | Proved | That a run starts afresh from its own seed is only tested. |
+| A replay saves nothing, and uses nothing but the game and the request, so the same request gets the same scores. | Checked by the compiler | |
+| Its scores, medians and firsts are those of its runs, and `actual` is the real score. | Tested | |
+| Only one runs at a time. Meanwhile other requests are answered, a supervisor can play a day, and a handover doesn't stop it. | Tested | No test has a night fall during one. |
+
+### Who sees what
+
+The proofs about GETs are in src/privacy.stet, the only module through which one can read a
+district's data. They say nothing of timing, of the replies to writes, or of what a team's own
+reports give away.
+
+| Rule | Check | Limits |
+|-|-|-|
+| Only a team's promoters and the supervisor get permission to see or change its plan and reports, and only the supervisor gets permission to run a district. | Proved | That no route wrongly turns them away is only tested. |
+| No reply to a promoter's GET, and no refusal of one, depends on a rival's plan or reports, on the class list or whether there is one, or on anything about the town but its counts of passersby. | Proved | The proof takes the counts to be whatever `Town.footfall` returns. |
+| No GET shows anyone, even the supervisor, the hidden dice or the residents' contracts and opinions, beyond the scores and the reports that they may read. | Proved | |
+| Outsiders can't see a district's setup, promoters, scores or counts of passersby. | Tested | |
+| A team's own reports, and the replies to its writes, don't give away a rival's plan, the town or who else is on the class list. | Tested | A team can still [work some things out](#what-a-team-can-work-out). |
+| Only signing up tells whether a name has an account. | Tested | |
+| The supervisor key reaches no reply, log or file. | Tested | The compiler checks that only src/supervisor_key.stet can read the server's copy. |
