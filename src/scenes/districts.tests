@@ -41,6 +41,7 @@ test "a district outlasts a crash, and only its supervisor sees or deletes it" w
 
 test "a member supervises at most 20 districts, even if they set up more at once" with scenarios {
   with_server(() => {
+    // The limit is each supervisor's own, however many districts the others have.
     for i in 0..6 {
       sue = sign_up("sue{i}")
       made = tasks.map_index(21, _ => sue.post("/districts", two_teams))
