@@ -64,7 +64,7 @@ These are the ones that SPEC.md and README.md don't give.
   `supervisor_key`, after any 401 or 400. Two such headers get 400.
 - Someone who asks to join gets 409 if they're the supervisor, and 204 if they have a place already.
   Anyone else who is left off a class list gets 403 `not_listed`, even if the district is full.
-- A listed name that matches an earlier one gets 400.
+- Listed names match as they do at login, and one that matches an earlier one gets 400.
 - A plan's 412 `plan_changed` comes after every other refusal. An empty `If-Match` or a weak tag
   matches nothing, and other conditional headers are ignored.
 - Someone who may not see a debrief gets 403 or 404, whatever their `through` and `by`. For anyone
@@ -76,6 +76,6 @@ These are the ones that SPEC.md and README.md don't give.
   the same 404 for any name that isn't among the promoters, 409 `successor_on_team`, and 409
   `successor_full`.
 - `DELETE /me` asks for the password before it refuses a supervisor.
-- A write that's repeated with its `Idempotency-Key` gets its first reply even if its caller has
-  since been removed, or has handed the district over. A plan gets its first `ETag`, whatever its
-  `If-Match`. Nothing is done again.
+- Apart from asking to join and leaving, a write that's repeated with its `Idempotency-Key` gets its
+  first reply even if its caller has since been removed, or has handed the district over. A plan
+  gets its first `ETag`, whatever its `If-Match`. Nothing is done again.
